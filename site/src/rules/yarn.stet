@@ -1,0 +1,147 @@
+// The yarn and the fleece that it's made from. Only this file can change either, and its claims are
+// the game's three rules.
+import ./stretch { Dye, Fleece, Stretch, Twist, even_fleece, firm_twist, kink_twist }
+
+// The spindle starts on a leader of stout yarn, which can't be unpicked.
+pub const leader_size = 12
+const leader = Stretch { fleece: 11, twist: 60 }
+pub const leader_fleece = leader_size * 11
+
+// Twist from the spindle runs this many stretches up the yarn.
+const twist_reach = 14
+
+pub data Snap { at: Size, pull: Int }
+
+pub type Yarn {
+  // The first stretch is at the hook, and the last is at the spindle.
+  pub readonly stretches: List<Stretch>,
+  pub readonly unspun: Int,
+  pub readonly collected: Int,
+  pub readonly dye: Dye = :cream,
+  pub readonly snap: Snap? = none,
+}
+  // Every unit of fleece collected is either unspun or in the yarn.
+  claim @unspun >= 0 and @collected == @unspun + @stretches.sum(it => it.fleece)
+  // A break is at the weakest stretch, and came from a pull that was more than it could bear.
+  claim if @snap is some(snap) {
+    is_weakest(@stretches, snap.at) and snap.pull > @stretches[snap.at].strength()
+  }
+  claim @stretches.size >= leader_size
+
+pub spec fn is_weakest(stretches: [Stretch], at: Int) -> Bool {
+  0 <= at < stretches.size
+    and every other in stretches { stretches[at].strength() <= other.strength() }
+}
+
+pub fn Yarn.new(unspun: u16) -> Yarn {
+  claim result.collected == unspun + leader_fleece and result.snap is none
+
+  Yarn {
+    stretches: List.filled(leader_size, leader),
+    unspun,
+    collected: Int(unspun) + leader_fleece,
+  }
+}
+
+pub fn Yarn.spun(self) -> Int {
+  claim result + @unspun == @collected
+
+  @stretches.sum(it => it.fleece)
+}
+
+// In centimeters.
+pub fn Yarn.length(self) -> Int { @stretches.sum(it => it.length()) }
+
+// The position of the stretch to mark. They all bear the same pull, so the weakest is the nearest
+// to breaking. Of several that are equally weak, it's the oldest.
+pub fn Yarn.weakest(self) -> Size {
+  claim is_weakest(@stretches, result)
+  claim every earlier in 0..result {
+    @stretches[earlier].strength() > @stretches[result].strength()
+  }
+
+  var found = 0
+  for at, candidate in @stretches {
+    if candidate.strength() < @stretches[found].strength() { found = at }
+  }
+
+  found
+}
+
+// The greatest pull that the whole yarn can bear, in grams.
+pub fn Yarn.strength(self) -> Int { @stretches[@weakest()].strength() }
+
+// Puts a pull on the yarn, which is the only way to break it.
+pub fn Yarn.bear(edit self, pull: Int) {
+  claim identical(self, Yarn { ..old self, snap: @snap })
+  claim if old @snap is not none { @snap == old @snap }
+  claim if old @snap is none {
+    (@snap is none) == every it in @stretches { pull <= it.strength() }
+  }
+
+  // It never breaks anywhere but at the mark.
+  claim if old @snap is none and @snap is some(snap) {
+    snap.at == (old self).weakest() and snap.pull == pull
+  }
+
+  if @snap is none and pull > @strength() { @snap = Snap { at: @weakest(), pull } }
+}
+
+// A new tuft goes on top of the supply, so the yarn takes its color from here on.
+pub fn Yarn.gather(edit self, fleece: u16, dye: Dye) {
+  claim @collected == old @collected + fleece
+  claim @stretches == old @stretches and @snap == old @snap
+
+  @unspun += fleece
+  @collected += fleece
+  @dye = dye
+}
+
+// The last few wisps can't be drafted, so running out never leaves a thin stretch by surprise.
+pub fn Yarn.has_fleece(self) -> Bool { @unspun >= even_fleece }
+
+// Adds a stretch, and returns false if it can't.
+pub fn Yarn.draft(edit self, wanted: Fleece, twist: Twist) -> Bool {
+  claim result == (old @snap is none and old @unspun >= even_fleece)
+  claim @stretches.size == old @stretches.size + (if result { 1 } else { 0 })
+  claim @stretches[..old @stretches.size] == old @stretches
+  claim @collected == old @collected and @snap == old @snap
+
+  if @snap is not none or not @has_fleece() { return false }
+  fleece = min(wanted, @unspun)
+  @stretches.push(Stretch { fleece, twist, dye: @dye })
+  @unspun -= fleece
+  true
+}
+
+// Teases the newest stretch back into fleece, and returns it.
+pub fn Yarn.unpick(edit self) -> Stretch? {
+  claim (result is none) == (old @snap is not none or old @stretches.size == leader_size)
+  claim @collected == old @collected and @snap == old @snap
+
+  if @snap is not none or @stretches.size == leader_size { return none }
+  newest = try @stretches.pop()
+  @unspun += newest.fleece
+  newest
+}
+
+// Adds a little twist near the spindle, but takes no stretch past `limit`. Returns whether that
+// made a kink.
+pub fn Yarn.wind_up(edit self, amount: Twist, limit: Twist) -> Bool {
+  claim @unspun == old @unspun and @collected == old @collected and @snap == old @snap
+
+  if @snap is not none { return false }
+  at = @next_to_twist() else return false
+  if @stretches[at].twist >= limit { return false }
+  @stretches[at].twist = min(@stretches[at].twist + amount, limit)
+  @stretches[at].is_kinked()
+}
+
+// Twist firms up any loose yarn in its reach first. After that it piles up at the spindle.
+fn Yarn.next_to_twist(self) -> Size? {
+  from = max(leader_size, @stretches.size - twist_reach)
+  near = @stretches[from..]
+  at = near.find_where(it => it.twist < firm_twist)
+    else try near.find_last_where(it => it.twist < kink_twist)
+  from + at
+}

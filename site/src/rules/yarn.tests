@@ -1,0 +1,66 @@
+fn yarn_of(fleeces: [Fleece], twist: Twist = 60) -> Yarn {
+  var made = Yarn(500)
+  for fleece in fleeces { _ = made.draft(fleece, twist) }
+  made
+}
+
+test "it bears a pull of exactly its strength, and breaks at one gram more" {
+  var made = yarn_of([10, 6, 9])
+  made.bear(108)
+  expect made.snap is none
+  made.bear(109)
+  expect made.snap == Snap { at: 13, pull: 109 }
+}
+
+test "a pull that's too much for several stretches still breaks the weakest" {
+  var made = yarn_of([7, 5, 6, 5])
+  made.bear(1000)
+  expect made.snap?.at == 13
+}
+
+test "a thick stretch with no twist is weaker than a thin one with enough" {
+  var made = yarn_of([7])
+  _ = made.draft(12, 0)
+  expect made.weakest() == 13 and made.strength() == 97
+}
+
+test "unpicking a thin stretch gives back its fleece, and moves the mark" {
+  var made = yarn_of([9, 5])
+  expect (made.weakest(), made.unspun) == (13, 486)
+  expect made.unpick()?.fleece == 5
+  expect (made.weakest(), made.unspun) == (12, 491)
+  _ = made.unpick()
+  expect made.unpick() is none and made.length() == 120
+}
+
+test "the last of the fleece never makes a thin stretch" {
+  var made = Yarn(21)
+  expect made.draft(10, 60) and made.draft(18, 60) and not made.draft(4, 60)
+  expect made.stretches.last()?.fleece == 11 and made.unspun == 0
+  made.gather(9, :woad)
+  expect not made.draft(10, 60)
+  made.gather(1, :moss)
+  expect made.draft(10, 60) and made.stretches.last()?.dye == :moss
+}
+
+test "twist firms up loose yarn before it makes a kink, which shortens the line" {
+  var made = yarn_of([10, 10], twist: 10)
+  expect not made.wind_up(50, 200) and not made.wind_up(50, 200)
+  expect made.strength() == 180 and made.length() == 140
+  expect not made.wind_up(50, 200) and made.wind_up(50, 200)
+  expect made.length() == 133
+}
+
+test "a slow spindle can't make a kink" {
+  var made = yarn_of([10])
+  for _ in 0..20 { expect not made.wind_up(50, 149) }
+}
+
+test "broken yarn stays as it broke" {
+  var made = yarn_of([10, 6], twist: 10)
+  made.bear(200)
+  broken = copy made
+  expect not made.draft(4, 0) and made.unpick() is none and not made.wind_up(50, 200)
+  made.bear(300)
+  expect made == broken
+}
