@@ -23,8 +23,7 @@ pub table Material | bounce: F64 | friction: F64 {
 pub data Solid { material: Material, from: Vector, to: Vector, radius: F64 }
 pub data Tuft { position: Vector, fleece: u16, dye: Dye }
 
-// Wind from a broken window. A positive strength blows to the right, in centimeters a second
-// squared.
+// Wind from a broken window. Its strength is in grams, and is positive if it blows to the right.
 pub data Breeze { top: F64, bottom: F64, strength: F64 }
 
 pub type Machine = sacks | carder | mule | loom | vats | wheel

@@ -1,0 +1,122 @@
+// One trip down a mill. It moves in fixed ticks, so the same controls always give the same trip.
+import ./escapes { Escape, Watch }
+import ./mill { Mill, Tuft }
+import ./route { Route }
+import ./spindle { Spindle }
+import ./spinner { Spinner, tick }
+import ./vector { Vector, at }
+import ./yarn { Yarn }
+
+const push_grams = 11.0
+const tuft_reach = 52.0
+
+// It's the spindle's weight that draws out the fleece, so none is let out past this much slack.
+const most_slack = 6.0
+
+// Climbing waits while the pull is over this share of the strength, as when the spindle is wedged.
+const climbing_limit_percent = 65
+
+// `push` runs from -1 for left to 1 for right, and `pace` is how fast to let yarn out.
+pub data Controls { push: F64 = 0.0, pace: F64 = 0.0 }
+
+pub type Event = gathered(Tuft) | brushed(Vector) | kinked | escaped(Escape)
+pub type Outcome = underway | landed | snapped
+
+pub type Descent {
+  pub readonly yarn: Yarn,
+  pub readonly spindle: Spindle,
+  pub readonly route: Route,
+  pub readonly spinner: Spinner = Spinner(),
+  pub readonly watch: Watch = Watch(),
+  // The tufts that are still to be gathered.
+  pub readonly tufts: List<Tuft>,
+  // In grams.
+  pub readonly pull: Int = 50,
+  pub readonly ticks: Size = 0,
+  is_in_basket: Bool = false,
+}
+
+pub fn Descent.new(place: Mill) -> Descent {
+  claim result.all_fleece() == yarn.leader_fleece + place.plan.fleece + fleece_in(place.tufts)
+
+  leader = Yarn(place.plan.fleece)
+  position = place.hook() + at(0.0, F64(leader.length()) + spindle.stretch_at_rest)
+  Descent {
+    yarn: leader,
+    spindle: Spindle { position },
+    route: Route(place.hook(), position),
+    tufts: place.tufts,
+  }
+}
+
+spec fn fleece_in(tufts: [Tuft]) -> Int { tufts.sum(it => Int(it.fleece)) }
+
+spec fn Descent.all_fleece(self) -> Int { @yarn.collected + fleece_in(@tufts) }
+
+pub fn Descent.outcome(self) -> Outcome {
+  if @yarn.snap is not none { :snapped } else if @is_in_basket { :landed } else { :underway }
+}
+
+pub fn Descent.milliseconds(self) -> Int { @ticks * spinner.tick_ms }
+pub fn Descent.seconds(self) -> F64 { F64(@ticks) * tick }
+pub fn Descent.line_length(self) -> F64 { @spinner.line_length(@yarn) }
+pub fn Descent.strain_percent(self) -> Int { @pull * 100 / @yarn.strength() }
+
+// Moves on by one tick, and adds what happened to `events`.
+pub fn Descent.step(edit self, place: Mill, controls: Controls, edit events: List<Event>) {
+  // Fleece is only ever collected from a tuft, and a tuft only ever goes by being collected.
+  claim @all_fleece() == old @all_fleece()
+
+  // The yarn breaks exactly when the pull is too much for some stretch of it.
+  claim if old @outcome() == :underway {
+    (@outcome() == :snapped) == any it in @yarn.stretches { @pull > it.strength() }
+  }
+
+  claim if old @outcome() != :underway { identical(self, old self) }
+
+  if @outcome() != :underway { return }
+  @ticks += 1
+  if @spinner.work(edit @yarn, @possible_pace(controls.pace)) { events.push(:kinked) }
+  pull = @spindle.pull(@route, @line_length(), @spinner.pace)
+  @swing(place, pull, controls.push, edit events)
+  @gather(edit events)
+
+  @pull = pull.round().to_int_clamped(0, 99_999)
+  @yarn.bear(@pull)
+  if @yarn.snap is not none { return }
+  @is_in_basket = place.is_in_basket(@spindle.position)
+
+  // Landing takes the weight off the yarn, which ends any close call.
+  felt = if @is_in_basket { 0 } else { @pull }
+  room = place.room_at(@spindle.position.y)
+  moment = Escape { at: @yarn.weakest(), pull: felt, strength: @yarn.strength(), room }
+  if @watch.note(moment) is some(escape) { events.push(:escaped(escape)) }
+}
+
+fn Descent.possible_pace(self, wanted: F64) -> F64 {
+  if wanted > 0.0 and @line_length() - @route.length() > most_slack { return 0.0 }
+  if wanted < 0.0 and @strain_percent() > climbing_limit_percent { return 0.0 }
+  wanted
+}
+
+fn Descent.swing(edit self, place: Mill, pull: F64, push: F64, edit events: List<Event>) {
+  wind = place.wind_at(@spindle.position.y, @seconds())
+  sideways = at(push.clamp(-1.0, 1.0) * push_grams + wind, 0.0)
+  @spindle.fly(sideways - @route.direction() * pull, tick)
+  contact = @spindle.collide(place.solids, tick)
+  @route.follow(@spindle.position, place.pegs)
+
+  if contact.is_dragging { @spinner.drag() }
+  if contact.beam is some(point) and contact.brushed_length > 0.1 {
+    @spinner.brush(contact.brushed_length)
+    events.push(:brushed(point))
+  }
+}
+
+fn Descent.gather(edit self, edit events: List<Event>) {
+  here = @spindle.position
+  found = @tufts.find_where(it => (it.position - here).length() < tuft_reach) else return
+  tuft = @tufts.remove(found)
+  @yarn.gather(tuft.fleece, tuft.dye)
+  events.push(:gathered(tuft))
+}

@@ -1,0 +1,94 @@
+import ./mill { Plan, Solid, Storey }
+import ./spinner { climbing_pace, fastest_pace, steady_pace }
+
+// One tall room, with the hook in the middle of its ceiling.
+fn hall(basket: F64 = 100.0, solids: List<Solid> = [], tufts: List<Tuft> = []) -> Mill {
+  storey = Storey { name: "Hall", machine: :loom, height: 700.0, exit: basket, solids, tufts }
+  Mill(Plan {
+    name: "Test",
+    about: "",
+    hook: 400.0,
+    fleece: 800,
+    par_seconds: 9,
+    storeys: [storey],
+  })
+}
+
+fn Descent.hold(edit self, place: Mill, pace: F64, milliseconds: Int) {
+  var events = List<Event>()
+  for _ in 0..milliseconds / spinner.tick_ms { @step(place, Controls { pace }, edit events) }
+}
+
+// Pushes whichever way the spindle is going, as a child does on a swing.
+fn Descent.pump(edit self, place: Mill, milliseconds: Int) {
+  var events = List<Event>()
+  for _ in 0..milliseconds / spinner.tick_ms {
+    @step(place, Controls { push: 1.0.copysign(@spindle.velocity.x) }, edit events)
+  }
+}
+
+test "letting out yarn over the basket lands in it, and stops the clock" {
+  place = hall(basket: 400.0)
+  var trip = Descent(place)
+  trip.hold(place, steady_pace, 9000)
+  expect trip.outcome() == :landed and 4700 < trip.milliseconds() < 5000
+}
+
+test "a tuft is gathered once, and one that's out of reach stays" {
+  near = Tuft { position: at(440.0, 300.0), fleece: 70, dye: :woad }
+  far = Tuft { position: at(470.0, 300.0), fleece: 900, dye: :moss }
+  place = hall(tufts: [far, near])
+  var trip = Descent(place)
+  trip.hold(place, steady_pace, 3000)
+  expect trip.yarn.collected == 132 + 800 + 70 and trip.tufts == [far]
+}
+
+test "a swing that even yarn bears snaps hurried yarn, at its thinnest" {
+  place = hall()
+  var steady = Descent(place), hurried = Descent(place)
+  steady.hold(place, steady_pace, 1700)
+  steady.pump(place, 6000)
+  expect steady.outcome() == :underway
+
+  hurried.hold(place, fastest_pace, 1200)
+  hurried.hold(place, 0.0, 500)
+  expect hurried.outcome() == :underway
+  hurried.pump(place, 6000)
+  snap = hurried.yarn.snap else panic("it held")
+  expect hurried.yarn.stretches[snap.at].fleece == hurried.yarn.stretches.map(it => it.fleece).min()
+}
+
+test "sliding down a beam gives spin, and lying on the floor takes it and makes no yarn" {
+  post = Solid { material: :beam, from: at(435.0, 300.0), to: at(435.0, 500.0), radius: 14.0 }
+  place = hall(solids: [post])
+  var trip = Descent(place)
+  trip.hold(place, steady_pace, 1000)
+  expect trip.spinner.spin < 70.0
+  trip.hold(place, steady_pace, 2300)
+  expect trip.spinner.spin > 75.0
+  trip.hold(place, steady_pace, 9000)
+  expect trip.spinner.spin == 0.0 and trip.line_length() < 660.0
+}
+
+type Move {
+  push: Int where -1 <= it <= 1,
+  pace: Int where -1 <= it <= 2,
+  tenths: Int where 1 <= it <= 12,
+}
+
+test "however it's played, the yarn never passes through anything" (moves: [Move; 12]) {
+  bar = Solid { material: :beam, from: at(480.0, 260.0), to: at(640.0, 300.0), radius: 14.0 }
+  disc = Solid { material: :iron, from: at(330.0, 240.0), to: at(330.0, 240.0), radius: 18.0 }
+  place = hall(solids: [bar, disc])
+  var trip = Descent(place), events = List<Event>()
+  for move in moves {
+    controls = Controls { push: F64(move.push), pace: F64(move.pace) * -climbing_pace }
+    for _ in 0..move.tenths * 25 { trip.step(place, controls, edit events) }
+    for percent in 0..=100 {
+      point = trip.route.point_at(trip.route.length() * F64(percent) / 100.0)
+      for solid in place.solids {
+        expect (point - point.nearest_on(solid.from, solid.to)).length() > solid.radius - 1.0
+      }
+    }
+  }
+}

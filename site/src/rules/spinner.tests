@@ -1,0 +1,69 @@
+import ./stretch { Stretch }
+
+data Bench { hands: Spinner = Spinner(), line: Yarn = Yarn(1000) }
+
+fn Bench.work(edit self, pace: F64, milliseconds: Int) {
+  for _ in 0..milliseconds / tick_ms { _ = @hands.work(edit @line, pace) }
+}
+
+fn Bench.made(self) -> [Stretch] { @line.stretches[yarn.leader_size..] }
+fn Bench.length(self) -> F64 { @hands.line_length(@line) }
+
+test "a steady pace makes a meter of even yarn each second" {
+  var bench = Bench {}
+  bench.work(steady_pace, 3000)
+  expect bench.length().is_near(120.0 + 300.0 - 8.3, 1.0)
+  expect bench.made().all(it => it.strength() >= 180 and not it.is_slub() and not it.is_kinked())
+}
+
+test "the longer the hurry, the thinner the yarn" {
+  var bench = Bench {}
+  bench.work(fastest_pace, 600)
+
+  // The pace has reached 139, so a stretch takes 72 ms.
+  expect bench.line.strength() == 7 * 18
+  bench.work(fastest_pace, 1400)
+  expect bench.line.strength() == 4 * 18
+}
+
+test "a pause leaves one slub" {
+  var bench = Bench {}
+  bench.work(steady_pace, 1000)
+  bench.work(0.0, 1000)
+  bench.work(steady_pace, 1000)
+  expect bench.made().count(it => it.is_slub()) == 1
+}
+
+test "waiting makes kinks only while the spin is high, and each takes up seven centimeters" {
+  var bench = Bench {}
+  bench.work(steady_pace, 2000)
+  bench.work(0.0, 3000)
+  expect not bench.made().any(it => it.is_kinked())
+
+  before = bench.length()
+  bench.hands.brush(200.0)
+  bench.work(0.0, 10_000)
+  kinks = bench.made().count(it => it.is_kinked())
+  expect kinks >= 5 and bench.length().is_near(before - 7.0 * F64(kinks), 0.001)
+  expect bench.hands.spin < high_spin
+}
+
+test "yarn that's made with no spin is loose" {
+  var bench = Bench {}
+  for _ in 0..600 { bench.hands.drag() }
+  bench.work(steady_pace, 1000)
+  expect bench.hands.spin == 0.0 and bench.line.strength() == 81
+}
+
+test "the line stops growing when the fleece runs out" {
+  var bench = Bench { line: Yarn(55) }
+  bench.work(steady_pace, 3000)
+  expect bench.length().is_near(170.0, 0.5) and bench.line.unspun < 10
+}
+
+test "climbing turns the yarn back into fleece, as far as the leader" {
+  var bench = Bench {}
+  bench.work(fastest_pace, 2000)
+  bench.work(climbing_pace, 6000)
+  expect bench.line.unspun == 1000 and bench.length().is_near(120.0, 1.0)
+}
