@@ -1,0 +1,41 @@
+// Which controls are being held down.
+import ./rules/descent { Controls }
+import ./rules/spinner { climbing_pace, fastest_pace, steady_pace }
+
+pub type Control = left | right | climb | let_out | hurry
+
+// Keys go by their place on the keyboard, so WASD works in any layout.
+table control_for(code: Str) -> Control? {
+  "ArrowLeft" or "KeyA"  => :left
+  "ArrowRight" or "KeyD" => :right
+  "ArrowUp" or "KeyW"    => :climb
+  "ArrowDown" or "KeyS"  => :let_out
+  "Space"                => :hurry
+  else                   => none
+}
+
+var keys = Map<Text, Control>()
+
+pub live wanted = Controls { push: push(), pace: pace() }
+
+pub fn is_held(control: Control) -> Bool { @keys.any((_, held) => held == control) }
+
+fn push() -> F64 {
+  (if is_held(:right) { 1.0 } else { 0.0 }) - (if is_held(:left) { 1.0 } else { 0.0 })
+}
+
+// If several are held, the one that's safest for the yarn wins, except that Hurry speeds up Let
+// out.
+fn pace() -> F64 {
+  if is_held(:climb) { return climbing_pace }
+  if is_held(:hurry) { return fastest_pace }
+  if is_held(:let_out) { steady_pace } else { 0.0 }
+}
+
+pub fn press_key(event: KeyEvent) {
+  control = control_for(event.code) else return
+  event.prevent_default()
+  @keys[event.code] = control
+}
+
+pub fn release_key(event: KeyEvent) { _ = @keys.swap_remove(event.code) }

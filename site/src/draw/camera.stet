@@ -1,0 +1,24 @@
+// Which part of the mill is on the screen.
+import ../rules/mill
+import ../rules/vector { Vector, at }
+
+// The camera always has room for this much of the mill, in centimeters.
+const least_width = mill.width + 44.0
+const least_height = 780.0
+
+// The sizes are in CSS pixels, and `focus` is the point of the mill that's in the middle.
+pub data Camera { width: F64, height: F64, focus: Vector }
+
+pub fn Camera.scale(self) -> F64 { max(0.01, min(@width / least_width, @height / least_height)) }
+
+pub fn Camera.to_screen(self, point: Vector) -> Vector {
+  (point - @focus) * @scale() + at(@width, @height) / 2.0
+}
+
+pub fn Camera.top_left(self) -> Vector { @focus - at(@width, @height) / (2.0 * @scale()) }
+pub fn Camera.bottom_right(self) -> Vector { @focus + at(@width, @height) / (2.0 * @scale()) }
+
+// Whether any of the heights from `top` to `bottom` are on the screen.
+pub fn Camera.sees(self, top: F64, bottom: F64) -> Bool {
+  bottom > @top_left().y and top < @bottom_right().y
+}

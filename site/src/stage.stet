@@ -1,0 +1,31 @@
+// The canvas that fills the window.
+import browser
+import ./draw/camera { Camera }
+import ./draw/scene
+import ./game
+import ./rules/mill
+import ./rules/vector { at }
+
+pub view Stage() {
+  <canvas id="stage" role="img" aria-label="The mill" on.mount={await animate(element)}></canvas>
+}
+
+fn animate(canvas: HTMLCanvasElement) {
+  pen = canvas.get_context("2d") else return
+  loop {
+    _ = await Window.next_frame()
+    (width, height) = Window.size()
+    ratio = min(window.device_pixel_ratio, 2.0)
+    fit(canvas, F64(width) * ratio, F64(height) * ratio)
+    pen.set_transform(ratio, 0, 0, ratio, 0, 0)
+    focus = at(mill.width / 2.0, game.trip.spindle.position.y)
+    scene.draw(pen, game.place, game.trip, Camera { width: F64(width), height: F64(height), focus })
+  }
+}
+
+// Setting a canvas's size wipes it, so that's only done when the size has changed.
+fn fit(canvas: HTMLCanvasElement, width: F64, height: F64) {
+  (across, down) = (width.to_int_clamped(1, 16_000), height.to_int_clamped(1, 16_000))
+  if canvas.width != across { canvas.width = across }
+  if canvas.height != down { canvas.height = down }
+}
