@@ -22,3 +22,10 @@ pub fn Camera.bottom_right(self) -> Vector { @focus + at(@width, @height) / (2.0
 pub fn Camera.sees(self, top: F64, bottom: F64) -> Bool {
   bottom > @top_left().y and top < @bottom_right().y
 }
+
+// The heights on the screen that are a whole number of `spacing` below `top`, as far as `bottom`.
+pub fn Camera.rows(self, spacing: F64, top: F64, bottom: F64) -> List<F64> {
+  first = ((@top_left().y - top) / spacing).floor().to_int_clamped(0, 9999)
+  last = ((min(bottom, @bottom_right().y) - top) / spacing).floor().to_int_clamped(-1, 9999)
+  List.filled_by(max(0, last - first + 1), row => top + spacing * F64(first + row))
+}

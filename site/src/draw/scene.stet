@@ -5,18 +5,24 @@ import ../rules/mill { Mill }
 import ./camera { Camera }
 import ./fixtures
 import ./hanging
-import ./pen { Pen, box }
+import ./outdoors
+import ./pen { Pen }
+import ./rooms
 
 pub fn draw(pen: Pen, place: Mill, trip: Descent, lens: Camera) {
-  box(pen, 0.0, 0.0, lens.width, lens.height, "#241c30")
+  seconds = trip.seconds()
+  outdoors.draw_sky(pen, lens, place.depth())
   pen.save()
   pen.scale(lens.scale(), lens.scale())
   pen.translate(-lens.top_left().x, -lens.top_left().y)
+  rooms.draw_all(pen, place, lens, seconds)
+  for breeze in place.breezes { rooms.draw_breeze(pen, breeze, seconds) }
   fixtures.draw_solids(pen, place, lens)
   fixtures.draw_hook(pen, place.hook())
-  for tuft in trip.tufts { fixtures.draw_tuft(pen, tuft, trip.seconds()) }
+  outdoors.draw_shell(pen, place, lens, seconds)
+  for tuft in trip.tufts { fixtures.draw_tuft(pen, tuft, seconds) }
   hanging.draw_yarn(pen, trip, hanging.yarn_points(trip), lens)
-  hanging.draw_spindle(pen, trip, trip.spindle.position, trip.seconds() * 12.0)
+  hanging.draw_spindle(pen, trip, trip.spindle.position, seconds * 12.0)
   fixtures.draw_basket(pen, place.basket)
   pen.restore()
 }
