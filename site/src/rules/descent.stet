@@ -13,8 +13,11 @@ const tuft_reach = 52.0
 // It's the spindle's weight that draws out the fleece, so none is let out past this much slack.
 const most_slack = 6.0
 
-// Climbing waits while the pull is over this share of the strength, as when the spindle is wedged.
-const climbing_limit_percent = 65
+// Climbing waits while the pull is near the yarn's strength, as when the spindle is wedged. Even
+// the weakest yarn may be climbed at a little over the spindle's weight, since that's how it's
+// mended.
+const climbing_limit_percent = 75
+const safe_climbing_pull = 60
 
 // `push` runs from -1 for left to 1 for right, and `pace` is how fast to let yarn out.
 pub data Controls { push: F64 = 0.0, pace: F64 = 0.0 }
@@ -95,7 +98,8 @@ pub fn Descent.step(edit self, place: Mill, controls: Controls, edit events: Lis
 
 fn Descent.possible_pace(self, wanted: F64) -> F64 {
   if wanted > 0.0 and @line_length() - @route.length() > most_slack { return 0.0 }
-  if wanted < 0.0 and @strain_percent() > climbing_limit_percent { return 0.0 }
+  is_strained = @pull > safe_climbing_pull and @strain_percent() > climbing_limit_percent
+  if wanted < 0.0 and is_strained { return 0.0 }
   wanted
 }
 

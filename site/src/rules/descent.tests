@@ -58,6 +58,16 @@ test "a swing that even yarn bears snaps hurried yarn, at its thinnest" {
   expect hurried.yarn.stretches[snap.at].fleece == hurried.yarn.stretches.map(it => it.fleece).min()
 }
 
+test "the thinnest yarn bears a stop, and can be climbed and unpicked" {
+  place = hall()
+  var trip = Descent(place)
+  trip.hold(place, fastest_pace, 1900)
+  trip.hold(place, 0.0, 1500)
+  expect trip.yarn.strength() == 72
+  trip.hold(place, climbing_pace, 5000)
+  expect trip.outcome() == :underway and trip.yarn.strength() == 198
+}
+
 test "sliding down a beam gives spin, and lying on the floor takes it and makes no yarn" {
   post = Solid { material: :beam, from: at(435.0, 300.0), to: at(435.0, 500.0), radius: 14.0 }
   place = hall(solids: [post])

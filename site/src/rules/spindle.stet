@@ -9,8 +9,8 @@ pub const gravity = 1300.0
 
 // Wool is springy. These are accelerations, for each centimeter of stretch and each centimeter a
 // second.
-const stiffness = 110.0
-const damping = 9.0
+const stiffness = 90.0
+const damping = 8.0
 pub const stretch_at_rest = gravity / stiffness
 
 const air_drag = 0.06

@@ -15,13 +15,17 @@ pub const low_spin = F64(firm_twist)
 pub const high_spin = F64(kink_twist) / 2.0
 const starting_spin = 70.0
 
-const spin_lost_a_second = 1.2
+// The air takes a share of the spin, so a player who stops to think loses less and less.
+const share_lost_a_second = 0.014
 const spin_lost_dragging = 35.0
 const spin_lost_a_stretch = 0.3
 const spin_lost_a_kink = 3.0
 
 // Each centimeter of beam that's brushed restores this share of the missing spin.
 const brush_gain = 0.005
+
+// This is gentle enough for the thinnest yarn to bear a stop, if the spindle isn't swinging.
+const braking = 350.0
 
 const twist_every_ms = 100
 
@@ -50,7 +54,7 @@ pub fn Spinner.work(edit self, edit line: Yarn, wanted_pace: F64) -> Bool {
   claim line.collected == old line.collected and line.snap == old line.snap
 
   @ms_since_draft += tick_ms
-  @slow_by(spin_lost_a_second * tick)
+  @slow_by(@spin * share_lost_a_second * tick)
   @ease_toward(wanted_pace.clamp(climbing_pace, fastest_pace))
   @held_back -= @pace * tick
   if @pace > 0.0 { @let_out(edit line) }
@@ -61,7 +65,7 @@ pub fn Spinner.work(edit self, edit line: Yarn, wanted_pace: F64) -> Bool {
 // Past a steady pace the speed builds slowly, so a short hurry thins the yarn less than a long one.
 fn Spinner.ease_toward(edit self, wanted: F64) {
   speeding_up = if @pace < steady_pace { 600.0 } else { 90.0 }
-  @pace += (wanted - @pace).clamp(-600.0 * tick, speeding_up * tick)
+  @pace += (wanted - @pace).clamp(-braking * tick, speeding_up * tick)
 }
 
 fn Spinner.let_out(edit self, edit line: Yarn) {
