@@ -1,10 +1,11 @@
 import ./controls
-import ./game
+import ./gauges { Gauges, Progress }
 import ./stage { Stage }
 
 view Page() {
-  <main on.keydown={controls.press_key(event)} on.keyup={controls.release_key(event)}>
+  <main class="dark" on.keydown={controls.press_key(event)} on.keyup={controls.release_key(event)}>
     <Stage/>
-    <p id="length">"{(F64(game.trip.yarn.length()) / 100.0).to_fixed(1)} m"</p>
+    <div class="panel left"><Gauges/></div>
+    <div class="panel right"><Progress/></div>
   </main>
 }

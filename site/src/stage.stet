@@ -14,7 +14,7 @@ fn animate(canvas: HTMLCanvasElement) {
   pen = canvas.get_context("2d") else return
   loop {
     _ = await Window.next_frame()
-    (width, height) = Window.size()
+    (width, height) = (canvas.client_width, canvas.client_height)
     ratio = min(window.device_pixel_ratio, 2.0)
     fit(canvas, F64(width) * ratio, F64(height) * ratio)
     pen.set_transform(ratio, 0, 0, ratio, 0, 0)

@@ -2,7 +2,8 @@
 import browser
 import math { pi }
 import ../rules/descent { Descent }
-import ../rules/vector { Vector, at }
+import ../rules/mill
+import ../rules/vector { Vector, at, toward }
 import ./camera { Camera }
 import ./pen { Pen, disc, line, oval, polygon }
 import ./wool
@@ -41,6 +42,22 @@ pub fn draw_yarn(pen: Pen, trip: Descent, points: [Vector], lens: Camera) {
   for i, it in trip.yarn.stretches {
     if lens.sees(points[i].y - 30.0, points[i].y + 30.0) {
       wool.draw_stretch(pen, it, points[i], points[i + 1], 1.0, i)
+    }
+  }
+}
+
+// A few dots either side of the spindle show what it would pass, on this much yarn.
+pub fn draw_swing_guide(pen: Pen, trip: Descent) {
+  reach = trip.route.free_length()
+  if reach < 80.0 { return }
+  spacing = 22.0 / reach
+  here = trip.route.direction().angle() / spacing
+  for offset in -11..=11 {
+    dot = here.round() + F64(offset)
+    opacity = max(0.0, 0.34 - 0.03 * (dot - here).abs())
+    place = trip.route.pivot() + toward(dot * spacing) * reach
+    if 0.0 < place.x < mill.width and place.y > 0.0 {
+      disc(pen, place, 1.8, "rgb(255 240 215 / {opacity.to_fixed(2)})")
     }
   }
 }

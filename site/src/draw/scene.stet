@@ -5,6 +5,7 @@ import ../rules/mill { Mill }
 import ./camera { Camera }
 import ./fixtures
 import ./hanging
+import ./mark
 import ./outdoors
 import ./pen { Pen }
 import ./rooms
@@ -21,8 +22,11 @@ pub fn draw(pen: Pen, place: Mill, trip: Descent, lens: Camera) {
   fixtures.draw_hook(pen, place.hook())
   outdoors.draw_shell(pen, place, lens, seconds)
   for tuft in trip.tufts { fixtures.draw_tuft(pen, tuft, seconds) }
-  hanging.draw_yarn(pen, trip, hanging.yarn_points(trip), lens)
+  points = hanging.yarn_points(trip)
+  hanging.draw_swing_guide(pen, trip)
+  hanging.draw_yarn(pen, trip, points, lens)
   hanging.draw_spindle(pen, trip, trip.spindle.position, seconds * 12.0)
   fixtures.draw_basket(pen, place.basket)
   pen.restore()
+  mark.draw(pen, trip, points, lens)
 }

@@ -52,6 +52,9 @@ pub fn Yarn.spun(self) -> Int {
 // In centimeters.
 pub fn Yarn.length(self) -> Int { @stretches.sum(it => it.length()) }
 
+// How far along the yarn a stretch begins, in centimeters.
+pub fn Yarn.length_before(self, at: Size) -> Int { @stretches[..at].sum(it => it.length()) }
+
 // The position of the stretch to mark. They all bear the same pull, so the weakest is the nearest
 // to breaking. Of several that are equally weak, it's the oldest.
 pub fn Yarn.weakest(self) -> Size {

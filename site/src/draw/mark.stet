@@ -1,0 +1,80 @@
+// The mark on the stretch that's nearest to breaking. It's drawn last, and in the screen's own
+// pixels, so that nothing covers it and it can be read on a phone.
+import browser
+import ../rules/descent { Descent }
+import ../rules/escapes { narrow_percent }
+import ../rules/vector { Vector, at }
+import ../words
+import ./camera { Camera }
+import ./pen { Pen, disc, glow, line, polygon, ring }
+
+pub const color = "#ff4d6d"
+const edge_margin = 20.0
+
+// Where the mark goes on the screen. If its stretch is out of sight, it waits at the nearest edge.
+data Placement { position: Vector, centimeters_above: F64 }
+
+fn placement(stretch: Vector, lens: Camera) -> Placement {
+  exact = lens.to_screen(stretch)
+  y = max(edge_margin, min(exact.y, lens.height - edge_margin))
+  Placement { position: at(exact.x, y), centimeters_above: (y - exact.y) / lens.scale() }
+}
+
+fn caption(trip: Descent, spot: Placement) -> Text {
+  what = if trip.outcome() == :snapped { "Broke here" } else { "Weakest" }
+  distance = words.meters(spot.centimeters_above.abs().to_int_clamped(0, 999_999))
+  place = if spot.centimeters_above >= 10.0 {
+    " · {distance} up"
+  } else if spot.centimeters_above <= -10.0 {
+    " · {distance} down"
+  } else {
+    ""
+  }
+
+  "{what} · {trip.yarn.strength()} g{place}"
+}
+
+// `points` has the ends of every stretch.
+fn marked_point(trip: Descent, points: [Vector]) -> Vector {
+  weakest = trip.yarn.weakest()
+  (points[weakest] + points[weakest + 1]) / 2.0
+}
+
+pub fn draw(pen: Pen, trip: Descent, points: [Vector], lens: Camera) {
+  spot = placement(marked_point(trip, points), lens)
+  strain = min(1.0, F64(trip.strain_percent()) / 100.0)
+  glow(pen, spot.position, 16.0 + 60.0 * strain.powi(3), "255 77 109", 0.7 * strain)
+  if spot.centimeters_above == 0.0 {
+    ring(pen, spot.position, 10.0, 5.5, "#1a1020")
+    ring(pen, spot.position, 10.0, 3.0, color)
+  } else {
+    up = spot.centimeters_above.sign()
+    disc(pen, spot.position, 11.5, color)
+    polygon(
+      pen,
+      [at(0.0, -6.0 * up), at(6.0, 4.0 * up), at(-6.0, 4.0 * up)].map(it => it + spot.position),
+      "#1a1020",
+    )
+  }
+
+  is_urgent = trip.strain_percent() >= narrow_percent
+  draw_tag(pen, caption(trip, spot), spot.position, lens, is_urgent)
+}
+
+// The tag goes on whichever side has more room.
+fn draw_tag(pen: Pen, text: Str, beside: Vector, lens: Camera, is_urgent: Bool) {
+  pen.font = "600 12px system-ui, sans-serif"
+  half = pen.measure_text(text).width / 2.0
+  side = if beside.x > lens.width / 2.0 + 1.0 { -1.0 } else { 1.0 }
+  x = max(half + 12.0, min(beside.x + side * (half + 34.0), lens.width - half - 12.0))
+  line(
+    pen,
+    at(x - half, beside.y),
+    at(x + half, beside.y),
+    21.0,
+    if is_urgent { color } else { "rgb(26 16 32 / 0.8)" },
+  )
+  pen.text_align = :center
+  pen.fill_style = if is_urgent { "#1a1020" } else { "#ffc9d2" }
+  pen.fill_text(text, x, beside.y + 4.0)
+}
