@@ -8,6 +8,8 @@
   --wool: #f6ecd6;
   --faint: #c3b4c6;
   --mark: #ff4d6d;
+  --menu-width: min(400px, 50vw);
+  --demo-height: 34dvh;
 }
 
 /* On a wide screen the mill fills the window, and the panels float in the sky on either side. */
@@ -18,11 +20,25 @@ main { position: fixed; inset: 0; overflow: hidden; background: var(--ink); colo
 .panel.left { left: 12px }
 .panel.right { right: 12px }
 
+.tools { display: flex; justify-content: space-between; margin: 8px -6px -6px }
+
 /* On a narrow one they go above it, so that they never cover the mill. */
 @media (max-aspect-ratio: 39/25) {
   main { display: grid; grid-template: "right" auto "left" auto "stage" minmax(0, 1fr) / minmax(0, 1fr) }
   #stage { position: static; grid-area: stage }
   .panel { position: static; width: auto; padding: 6px 12px; border-radius: 0 }
   .panel.left { grid-area: left }
-  .panel.right { grid-area: right }
+  .panel.right { grid-area: right; display: flex; justify-content: space-between; align-items: center; padding-block: 2px 0 }
+  .tools { margin: 0 -8px 0 0 }
 }
+
+/* The demo plays beside the menu, or above it on a phone. */
+main.at-menu { display: block }
+.at-menu #stage { position: absolute; left: var(--menu-width); width: calc(100% - var(--menu-width)) }
+
+@media (max-width: 700px) and (orientation: portrait) {
+  .at-menu #stage { left: 0; width: 100%; height: var(--demo-height) }
+}
+
+dialog { border-color: #ffffff1f; background: #211829; color: var(--wool) }
+dialog h2 { font: 400 1.7rem/1.1 var(--font-heading) }

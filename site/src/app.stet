@@ -1,11 +1,51 @@
+import icons { Icon }
 import ./controls
+import ./dialogs { Paused, Result }
+import ./game
 import ./gauges { Gauges, Progress }
+import ./menu { Menu }
 import ./stage { Stage }
 
 view Page() {
-  <main class="dark" on.keydown={controls.press_key(event)} on.keyup={controls.release_key(event)}>
+  <main
+    class="dark"
+    class.at-menu={game.phase == :menu}
+    on.keydown={press_key(event)}
+    on.keyup={controls.release_key(event)}
+  >
     <Stage/>
-    <div class="panel left"><Gauges/></div>
-    <div class="panel right"><Progress/></div>
+    if game.phase == :menu { <Menu/> } else { <Panels/> }
+    if game.phase == :paused { <Paused/> }
+    if game.phase == :finished { <Result/> }
   </main>
+}
+
+view Panels() {
+  <div class="panel left"><Gauges/></div>
+  <div class="panel right">
+    <Progress/>
+    <div class="tools">
+      <button class="ghost icon" aria-label="Restart" title="Restart (R)" on.click={game.start()}>
+        <Icon name={icons.rotate_ccw}/>
+      </button>
+      <button class="ghost icon" aria-label="Pause" title="Pause (P)" on.click={game.pause()}>
+        <Icon name={icons.pause}/>
+      </button>
+    </div>
+  </div>
+}
+
+fn press_key(event: KeyEvent) {
+  if game.phase == :menu or event.ctrl or event.meta or event.alt { return }
+  controls.press_key(event)
+  if event.repeat { return }
+  match event.key {
+    "r" | "R" => game.start()
+    "p" | "P" | "Escape" => {
+      // Otherwise the same Escape would close the dialog that it opens.
+      event.prevent_default()
+      game.pause()
+    }
+    else => {}
+  }
 }

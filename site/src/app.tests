@@ -1,26 +1,88 @@
-import test_tabs { BrowserTab, css, open_tab, wait }
+import test_tabs { BrowserTab, css, wait }
+import ./playing { hold, open_game, open_menu, play_moves, reckless, time_shown }
+import ./rules/recording { demos }
 
 with test_tabs
-
-fn hold(tab: BrowserTab, key: Str, time: Duration) {
-  tab.key_down(key)
-  wait(time)
-  tab.key_up(key)
-}
 
 fn gauge(tab: BrowserTab, id: Str) -> List<Text> { tab.texts(css("#{id} b, #{id} small")) }
 
 test "letting out moves fleece into the yarn, and a tuft adds to the supply" {
-  tab = open_tab("/")
+  tab = open_game()
   expect gauge(tab, "fleece") == ["650", "132 of 782 spun"]
   expect gauge(tab, "pull") == ["50 g", "Weakest holds 198 g"]
   expect tab.texts(css("#length, #tufts")) == ["1.2 m", "0 of 3"]
 
-  // With its braking, this ends partway through the twentieth stretch, and the first is a slub.
-  wait(2s)
+  // With its braking, this ends partway through the twentieth stretch.
   hold(tab, "down", 1900ms)
   wait(2s)
   expect tab.texts(css("#length, #tufts")) == ["3.2 m", "1 of 3"]
   expect gauge(tab, "pull") == ["50 g", "Weakest holds 180 g"]
-  expect gauge(tab, "fleece") == ["842", "340 of 1182 spun"]  // 132 + 18 + 19 × 10
+  expect gauge(tab, "fleece") == ["850", "332 of 1182 spun"]
+}
+
+test "the clock waits for the first press, and stops while the game is paused" {
+  tab = open_game()
+  wait(2s)
+  expect time_shown(tab) == "0.0 s"
+  hold(tab, "left", 1060ms)
+  tab.press("escape")
+  wait(2s)
+  expect tab.is_visible("Paused") and time_shown(tab) == "1.0 s"
+  tab.press("escape")
+  wait(1s)
+  expect not tab.is_visible("Paused") and time_shown(tab) == "2.0 s"
+}
+
+test "leaving the window pauses the game, and lets go of the keys" {
+  tab = open_game()
+  tab.key_down("down")
+  wait(500ms)
+  tab.hide()
+  tab.show()
+  tab.click("Carry on")
+  wait(2s)
+  expect tab.texts(css("#length")) == ["1.8 m"]
+}
+
+test "R starts again from the hook, even from the pause dialog" {
+  tab = open_game()
+  hold(tab, "down", 1500ms)
+  if each(false, true) { tab.click("Pause") }
+  tab.press("r")
+  wait(500ms)
+  expect not tab.is_visible("Paused")
+  expect tab.texts(css("#time, #length, #tufts")) == ["0.0 s", "1.2 m", "0 of 3"]
+}
+
+test "landing in the basket leads on to the next mill" {
+  tab = open_game()
+  play_moves(tab, demos[0])
+  expect tab.is_visible("Safe in the basket")
+  tab.click("Next mill")
+  expect tab.texts(css("#time, #tufts")) == ["0.0 s", "0 of 5"]
+}
+
+test "swinging on hurried yarn snaps it, and a Space that's still held doesn't dismiss the result" {
+  tab = open_game()
+  play_moves(tab, reckless, then_wait: 0s)
+  tab.key_down("space")
+  wait(2s)
+  expect tab.is_visible("Snapped!") and not tab.is_visible("Next mill")
+  tab.key_repeat("space")
+  tab.key_up("space")
+  expect tab.is_visible("Snapped!")
+  tab.click("Spin again")
+  wait(500ms)
+  expect tab.texts(css("#time, #length")) == ["0.0 s", "1.2 m"]
+}
+
+test "the demo behind the menu is no part of the game" {
+  tab = open_menu()
+  tab.click("Gale Mill")
+  wait(3s)
+  tab.click("Play Gale Mill")
+  expect tab.texts(css("#time, #length, #tufts")) == ["0.0 s", "1.2 m", "0 of 7"]
+  tab.click("Pause")
+  tab.click("All mills")
+  expect tab.is_visible("Play Gale Mill")
 }

@@ -39,3 +39,5 @@ pub fn press_key(event: KeyEvent) {
 }
 
 pub fn release_key(event: KeyEvent) { _ = @keys.swap_remove(event.code) }
+
+pub fn release_all() { @keys = Map() }

@@ -1,26 +1,114 @@
-// The game that's being played.
+// The game that's being played, and the loop that moves it on.
 import ./controls
-import ./rules/descent { Descent, Event }
+import ./rules/descent { Controls, Descent, Event }
 import ./rules/mill { Mill }
-import ./rules/mills
+import ./rules/mills { plans }
+import ./rules/recording
 import ./rules/spinner { tick_ms }
 
-pub var place = Mill(mills.plans[0])
+// The menu has a demo playing behind it. A descent is `ready` until the first press, which starts
+// its clock, and it's `ending` for a moment before its result is shown.
+pub type Phase = menu | ready | playing | paused | ending | finished
+
+const ending_ms = 1800.0
+
+pub var phase = Phase.menu
+pub var mill_number: Size = 0
+pub var place = Mill(plans[0])
 pub var trip = Descent(@place)
 
-task play {
+// Time that has passed, but doesn't yet add up to a tick.
+var owed_ms = 0.0
+var ms_since_end = 0.0
+
+pub live is_steering = @phase is :ready | :playing
+pub live has_next_mill = @mill_number + 1 < plans.size
+
+pub fn choose(number: Size) {
+  @mill_number = number
+  @place = Mill(plans[number])
+  reset()
+}
+
+pub fn start() {
+  reset()
+  enter(:ready)
+}
+
+pub fn start_next_mill() {
+  if @has_next_mill { choose(@mill_number + 1) }
+  start()
+}
+
+pub fn show_menu() {
+  reset()
+  enter(:menu)
+}
+
+pub fn pause() {
+  if @is_steering { enter(:paused) }
+}
+
+pub fn resume() {
+  if @phase == :paused {
+    enter(if @trip.ticks == 0 { :ready } else { :playing })
+  }
+}
+
+fn reset() {
+  @trip = Descent(@place)
+  @owed_ms = 0.0
+  @ms_since_end = 0.0
+}
+
+// A dialog may take the focus, and then the page wouldn't hear a key being let go.
+fn enter(next: Phase) {
+  @phase = next
+  controls.release_all()
+}
+
+task pause_when_away {
+  loop {
+    await Window.wait_for(["blur"])
+    controls.release_all()
+    if @phase == :playing { pause() }
+  }
+}
+
+task run {
   var last_frame = await Window.next_frame()
-  var owed_ms = 0.0
   loop {
     now = await Window.next_frame()
 
     // A hidden tab gets no frames, so a long gap counts as a short one.
-    owed_ms += min(now - last_frame, 100.0)
+    advance(min(now - last_frame, 100.0))
     last_frame = now
-    var events = List<Event>()
-    while owed_ms >= F64(tick_ms) {
-      @trip.step(@place, controls.wanted, edit events)
-      owed_ms -= F64(tick_ms)
-    }
   }
+}
+
+fn advance(milliseconds: F64) {
+  if @phase == :ready and controls.wanted != Controls {} { @phase = :playing }
+  if @trip.outcome() != :underway { return wind_down(milliseconds) }
+  is_demo = @phase == :menu and not Window.matches_media("(prefers-reduced-motion: reduce)")
+  if @phase != :playing and not is_demo { return }
+
+  var events = List<Event>()
+  @owed_ms += milliseconds
+  while @owed_ms >= F64(tick_ms) {
+    @trip.step(@place, if is_demo { demo_controls() } else { controls.wanted }, edit events)
+    @owed_ms -= F64(tick_ms)
+  }
+
+  if @phase == :playing and @trip.outcome() != :underway { enter(:ending) }
+}
+
+fn demo_controls() -> Controls {
+  recording.controls_at(recording.demos[@mill_number], @trip.ticks)
+}
+
+fn wind_down(milliseconds: F64) {
+  @ms_since_end += milliseconds
+  if @ms_since_end < ending_ms { return }
+  if @phase == :menu { reset() }
+  if @phase == :ending { enter(:finished) }
 }

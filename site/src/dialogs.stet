@@ -1,0 +1,49 @@
+// What's shown over the mill when a descent is paused, or over.
+import widgets/dialog { AlertDialog, Dialog }
+import ./game
+
+pub view Paused() {
+  <Dialog aria-label="Paused" on.close={game.resume()} on.keydown={press_key(event)}>
+    <h2>"Paused"</h2>
+    <footer>
+      <button class="ghost" on.click={game.show_menu()}>"All mills"</button>
+      <button on.click={game.start()}>"Start again"</button>
+      <button class="primary" autofocus on.click={game.resume()}>"Carry on"</button>
+    </footer>
+  </Dialog>
+}
+
+pub view Result() {
+  live has_landed = game.trip.outcome() == :landed
+
+  <AlertDialog
+    class="result"
+    aria-label="Your skein"
+    on.close={game.show_menu()}
+    on.keydown={press_key(event)}
+  >
+    <h2>
+      if @has_landed { "Safe in the basket" } else { "Snapped!" }
+    </h2>
+    <footer>
+      <button class="ghost" on.click={game.show_menu()}>"All mills"</button>
+      if @has_landed and game.has_next_mill {
+        <button on.click={game.start()}>"Spin again"</button>
+        <button class="primary" autofocus on.click={game.start_next_mill()}>"Next mill"</button>
+      } else {
+        <button class="primary" autofocus on.click={game.start()}>"Spin again"</button>
+      }
+    </footer>
+  </AlertDialog>
+}
+
+// Space may still be held from the descent, and its repeats mustn't press a button.
+fn press_key(event: KeyEvent) {
+  if event.repeat and event.key == " " { event.prevent_default() }
+  if event.repeat or event.ctrl or event.meta or event.alt { return }
+  match event.key {
+    "r" | "R" => game.start()
+    "p" | "P" => game.resume()
+    else => {}
+  }
+}

@@ -1,0 +1,52 @@
+.menu {
+  position: absolute;
+  inset: 0 auto 0 0;
+  width: var(--menu-width);
+  display: grid;
+  align-content: safe center;
+  gap: 18px;
+  padding: 24px 28px;
+  overflow-y: auto;
+  background: var(--ink);
+}
+
+h1 { margin: 0 0 10px; font: 400 2rem/1.05 var(--font-heading) }
+h1 em { display: block; font-size: 3.2rem; color: #f4d060 }
+p { margin: 0; font-size: 0.95rem; color: var(--faint) }
+
+.mills { display: grid; gap: 4px }
+.mills button {
+  display: grid;
+  grid-template-columns: 1fr auto;
+  align-items: center;
+  gap: 0 8px;
+  padding: 7px 12px;
+  border: 1px solid transparent;
+  border-radius: 10px;
+  text-align: start;
+}
+.mills button:hover { background: #ffffff0d }
+.mills button[aria-pressed="true"] { border-color: #e9a94a; background: #e9a94a1c }
+.mills b { font: 600 1.05rem var(--font-heading) }
+.mills small { grid-column: 1; color: var(--faint) }
+
+#play { min-height: 46px; font-size: 1.05rem }
+
+ul { display: grid; gap: 9px; margin: 0; padding: 0; font-size: 0.85rem; line-height: 1.35; color: var(--faint) }
+li { display: grid; grid-template-columns: 22px 1fr; align-items: center; gap: 10px; margin: 0 }
+i { width: 20px; height: 20px; border-radius: 50% }
+.thin { border: 3px solid var(--mark) }
+.beam { height: 10px; border-radius: 5px; background: #dd9a43; rotate: 35deg }
+.tuft { background: #84b8ee; box-shadow: 0 0 8px #84b8ee }
+
+@media (max-width: 700px) and (orientation: portrait) {
+  .menu { inset: var(--demo-height) 0 0; width: auto; gap: 12px; padding: 14px 18px }
+  h1 { margin-bottom: 6px; font-size: 1.5rem }
+  h1 em { display: inline; font-size: inherit }
+  p { font-size: 0.85rem }
+  .mills { gap: 0 }
+  .mills button { padding-block: 4px }
+}
+
+/* Where the menu has to scroll, the button that starts the game stays in sight. */
+#play { position: sticky; bottom: 0 }
