@@ -22,14 +22,20 @@ main { position: fixed; inset: 0; overflow: hidden; background: var(--ink); colo
 
 .tools { display: flex; justify-content: space-between; margin: 8px -6px -6px }
 
+.advice { position: absolute; inset: auto 210px 12px; margin: 0; text-align: center; pointer-events: none }
+.advice span { display: inline-block; padding: 7px 16px; border-radius: 16px; line-height: 1.3; background: #1a1322e0 }
+
+@media (max-height: 480px), (max-width: 700px) { .advice { font-size: 0.8rem } }
+
 /* On a narrow one they go above it, so that they never cover the mill. */
 @media (max-aspect-ratio: 39/25) {
-  main { display: grid; grid-template: "right" auto "left" auto "stage" minmax(0, 1fr) / minmax(0, 1fr) }
+  main { display: grid; grid-template: "right" auto "left" auto "stage" minmax(0, 1fr) "pads" auto / minmax(0, 1fr) }
   #stage { position: static; grid-area: stage }
   .panel { position: static; width: auto; padding: 6px 12px; border-radius: 0 }
   .panel.left { grid-area: left }
   .panel.right { grid-area: right; display: flex; justify-content: space-between; align-items: center; padding-block: 2px 0 }
   .tools { margin: 0 -8px 0 0 }
+  .advice { position: static; grid-area: stage; align-self: end; padding: 8px }
 }
 
 /* The demo plays beside the menu, or above it on a phone. */

@@ -4,6 +4,8 @@ import ./dialogs { Paused, Result }
 import ./game
 import ./gauges { Gauges, Progress }
 import ./menu { Menu }
+import ./pads { Pads }
+import ./rules/advice { advice_for }
 import ./stage { Stage }
 
 view Page() {
@@ -21,6 +23,8 @@ view Page() {
 }
 
 view Panels() {
+  live advice = advice_for(game.trip, game.place)
+
   <div class="panel left"><Gauges/></div>
   <div class="panel right">
     <Progress/>
@@ -33,6 +37,10 @@ view Panels() {
       </button>
     </div>
   </div>
+  <p class="advice" role="status">
+    if not @advice.is_empty() { <span>{@advice}</span> }
+  </p>
+  <Pads/>
 }
 
 fn press_key(event: KeyEvent) {

@@ -16,16 +16,20 @@ table control_for(code: Str) -> Control? {
 
 var keys = Map<Text, Control>()
 
+// Each finger or mouse that's on one of the buttons, by its pointer's id.
+var pointers = Map<Int, Control>()
+
 pub live wanted = Controls { push: push(), pace: pace() }
 
-pub fn is_held(control: Control) -> Bool { @keys.any((_, held) => held == control) }
+pub fn is_held(control: Control) -> Bool {
+  @keys.any((_, held) => held == control) or @pointers.any((_, held) => held == control)
+}
 
 fn push() -> F64 {
   (if is_held(:right) { 1.0 } else { 0.0 }) - (if is_held(:left) { 1.0 } else { 0.0 })
 }
 
-// If several are held, the one that's safest for the yarn wins, except that Hurry speeds up Let
-// out.
+// If several are held, Climb wins, and Hurry speeds up Let out.
 fn pace() -> F64 {
   if is_held(:climb) { return climbing_pace }
   if is_held(:hurry) { return fastest_pace }
@@ -40,4 +44,13 @@ pub fn press_key(event: KeyEvent) {
 
 pub fn release_key(event: KeyEvent) { _ = @keys.swap_remove(event.code) }
 
-pub fn release_all() { @keys = Map() }
+pub fn press_button(event: PointerEvent, control: Control) {
+  if event.button == 0 { @pointers[event.id] = control }
+}
+
+pub fn release_button(event: PointerEvent) { _ = @pointers.swap_remove(event.id) }
+
+pub fn release_all() {
+  @keys = Map()
+  @pointers = Map()
+}

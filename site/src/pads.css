@@ -1,0 +1,36 @@
+.swing, .pace { position: absolute; bottom: 12px; width: 184px; display: grid; grid-template-columns: 1fr 1fr; gap: 6px }
+.swing { left: 12px }
+.pace { right: 12px }
+.pace button:last-child { grid-column: 1 / -1 }
+
+button {
+  display: grid;
+  place-content: center;
+  justify-items: center;
+  gap: 2px;
+  min-height: 66px;
+  padding: 6px 2px;
+  border: 1px solid #ffffff24;
+  border-radius: 14px;
+  font-size: 0.78rem;
+  line-height: 1.1;
+  text-align: center;
+  color: var(--wool);
+  background: #1a1322d9;
+  touch-action: none;
+  user-select: none;
+  -webkit-user-select: none;
+}
+button[aria-pressed="true"] { color: var(--ink); background: #f4d060 }
+button :global(svg) { width: 22px; height: 22px }
+kbd { margin-top: 2px; font-size: 0.7rem; color: inherit; border-color: #8888; background: none }
+
+@media (pointer: coarse), (max-height: 480px) { kbd { display: none } }
+
+@media (max-aspect-ratio: 39/25) {
+  .pads { grid-area: pads; display: flex; justify-content: space-between; gap: 16px; padding: 8px }
+  .swing, .pace { position: static; width: auto; display: flex }
+  .swing { flex: 0 1 200px }
+  .pace { flex: 0 1 300px }
+  button { flex: 1; background: #2b2138 }
+}

@@ -1,0 +1,57 @@
+import test_tabs { BrowserTab, css, open_blank_tab, wait }
+import ./playing { open_game }
+
+with test_tabs
+
+fn pressed(tab: BrowserTab) -> List<Text> { tab.texts(css(".pads [aria-pressed=true] span")) }
+
+fn open_on_phone(width: Int, height: Int) -> BrowserTab {
+  tab = open_blank_tab()
+  tab.add_touch_screen()
+  tab.resize(width, height)
+  tab.set_frame_rate(25)
+  tab.visit("/")
+  tab.tap("Play Lark Mill")
+  tab
+}
+
+test "two thumbs hold two buttons, and an interrupted touch lets go" {
+  tab = open_on_phone(390, 800)
+  tab.finger_down("Swing left", 20.0, 20.0)
+  tab.finger_down("Let out", 20.0, 20.0, finger: 2)
+  wait(500ms)
+  expect pressed(tab) == ["Swing left", "Let out"]
+  tab.cancel_touch()
+  wait(1s)
+  expect pressed(tab) == [] and tab.texts(css("#length")) == ["1.8 m"]
+}
+
+test "a mouse that's let go away from its button still lets go" {
+  tab = open_game()
+  tab.point_at("Hurry", 10.0, 10.0)
+  tab.pointer_down()
+  tab.point_at(css("#stage"), 400.0, 100.0)
+  expect pressed(tab) == ["Hurry"]
+  tab.pointer_up()
+  expect pressed(tab) == []
+}
+
+test "a control stays held until both of its keys are let go" {
+  tab = open_game()
+  tab.key_down("left")
+  tab.key_down("a")
+  tab.key_up("left")
+  expect pressed(tab) == ["Swing left"]
+  tab.key_up("a")
+  expect pressed(tab) == []
+}
+
+test "on a phone, either way up, the panels and buttons are on the screen and apart" {
+  (width, height) = each((360, 640), (740, 360))
+  tab = open_on_phone(width, height)
+  boxes = tab.bounding_boxes(css(".gauges, .progress, .tools button, .pads button"))
+  for i, box in boxes {
+    expect box.x >= 0.0 and box.x + box.width <= F64(width) and box.y + box.height <= F64(height)
+    expect not boxes[..i].any(other => other.overlaps(box))
+  }
+}
