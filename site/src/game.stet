@@ -1,5 +1,6 @@
 // The game that's being played, and the loop that moves it on.
 import ./controls
+import ./draw/effects { Effects }
 import ./rules/descent { Controls, Descent, Event }
 import ./rules/mill { Mill }
 import ./rules/mills { plans }
@@ -16,6 +17,7 @@ pub var phase = Phase.menu
 pub var mill_number: Size = 0
 pub var place = Mill(plans[0])
 pub var trip = Descent(@place)
+pub var extras = Effects(@trip)
 
 // Time that has passed, but doesn't yet add up to a tick.
 var owed_ms = 0.0
@@ -57,6 +59,7 @@ pub fn resume() {
 
 fn reset() {
   @trip = Descent(@place)
+  @extras = Effects(@trip)
   @owed_ms = 0.0
   @ms_since_end = 0.0
 }
@@ -87,19 +90,26 @@ task run {
 }
 
 fn advance(milliseconds: F64) {
-  if @phase == :ready and controls.wanted != Controls {} { @phase = :playing }
+  is_still = @phase == :menu and Window.matches_media("(prefers-reduced-motion: reduce)")
+  if is_still or @phase is :paused | :finished { return }
+  @extras.advance(@place, @trip, milliseconds / 1000.0)
   if @trip.outcome() != :underway { return wind_down(milliseconds) }
-  is_demo = @phase == :menu and not Window.matches_media("(prefers-reduced-motion: reduce)")
-  if @phase != :playing and not is_demo { return }
+  if @phase == :ready and controls.wanted != Controls {} { @phase = :playing }
+  if @phase == :ready { return }
 
-  var events = List<Event>()
   @owed_ms += milliseconds
   while @owed_ms >= F64(tick_ms) {
-    @trip.step(@place, if is_demo { demo_controls() } else { controls.wanted }, edit events)
     @owed_ms -= F64(tick_ms)
+    tick()
   }
 
   if @phase == :playing and @trip.outcome() != :underway { enter(:ending) }
+}
+
+fn tick() {
+  var events = List<Event>()
+  @trip.step(@place, if @phase == :menu { demo_controls() } else { controls.wanted }, edit events)
+  for event in events { @extras.react(event, @trip) }
 }
 
 fn demo_controls() -> Controls {

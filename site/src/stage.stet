@@ -3,8 +3,6 @@ import browser
 import ./draw/camera { Camera }
 import ./draw/scene
 import ./game
-import ./rules/mill
-import ./rules/vector { at }
 
 pub view Stage() {
   <canvas id="stage" role="img" aria-label="The mill" on.mount={await animate(element)}></canvas>
@@ -18,8 +16,12 @@ fn animate(canvas: HTMLCanvasElement) {
     ratio = min(window.device_pixel_ratio, 2.0)
     fit(canvas, F64(width) * ratio, F64(height) * ratio)
     pen.set_transform(ratio, 0, 0, ratio, 0, 0)
-    focus = at(mill.width / 2.0, game.trip.spindle.position.y)
-    scene.draw(pen, game.place, game.trip, Camera { width: F64(width), height: F64(height), focus })
+
+    // The demo stands back a little, to show the whole building.
+    zoom = if game.phase == :menu and width > 500 { 0.8 } else { 1.0 }
+    var lens = Camera { width: F64(width), height: F64(height), zoom }
+    lens.look_at(game.extras.focus, game.place.depth())
+    scene.draw(pen, game.place, game.trip, game.extras, lens)
   }
 }
 

@@ -11,3 +11,11 @@ test "only the rows on the screen are drawn" {
   expect lens.rows(300.0, 50.0, 1000.0) == [350.0, 650.0, 950.0]
   expect lens.rows(300.0, 5000.0, 9000.0) == []
 }
+
+test "the camera stops at the roof and at the ground" {
+  var lens = Camera { width: 2000.0, height: 780.0 }
+  lens.look_at(0.0, 2000.0)
+  expect lens.top_left().y == -240.0
+  lens.look_at(1990.0, 2000.0)
+  expect lens.bottom_right().y == 2070.0
+}

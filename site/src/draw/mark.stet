@@ -35,13 +35,13 @@ fn caption(trip: Descent, spot: Placement) -> Text {
 }
 
 // `points` has the ends of every stretch.
-fn marked_point(trip: Descent, points: [Vector]) -> Vector {
+pub fn marked_point(trip: Descent, points: [Vector]) -> Vector {
   weakest = trip.yarn.weakest()
   (points[weakest] + points[weakest + 1]) / 2.0
 }
 
-pub fn draw(pen: Pen, trip: Descent, points: [Vector], lens: Camera) {
-  spot = placement(marked_point(trip, points), lens)
+pub fn draw(pen: Pen, trip: Descent, stretch: Vector, lens: Camera) {
+  spot = placement(stretch, lens)
   strain = min(1.0, F64(trip.strain_percent()) / 100.0)
   glow(pen, spot.position, 16.0 + 60.0 * strain.powi(3), "255 77 109", 0.7 * strain)
   if spot.centimeters_above == 0.0 {

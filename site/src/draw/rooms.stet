@@ -37,7 +37,7 @@ fn draw_room(pen: Pen, room: Room, number: Size, seconds: F64) {
   // The machine stands on whichever side of the way out has more floor.
   x = if room.storey.exit > mill.width / 2.0 { 170.0 } else { mill.width - 170.0 }
   machines.draw(pen, room.storey.machine, at(x, room.bottom() - mill.floor_radius), seconds)
-  draw_lamp(pen, at(if x < 400.0 { 265.0 } else { 535.0 }, room.top), seconds + F64(number))
+  draw_lamp(pen, at(if x < 400.0 { 205.0 } else { 595.0 }, room.top), seconds + F64(number))
   for solid in room.storey.solids { draw_supports(pen, solid, room) }
 
   pen.font = "italic 17px Georgia, serif"
@@ -80,15 +80,17 @@ fn draw_lamp(pen: Pen, ceiling: Vector, seconds: F64) {
   )
 }
 
-// Whatever doesn't stand on the floor hangs from the ceiling on thin rods.
+// A low beam stands on legs, and a high one hangs from the ceiling on rods.
 fn draw_supports(pen: Pen, solid: Solid, room: Room) {
-  if max(solid.from.y, solid.to.y) + solid.radius > room.storey.height - 20.0 { return }
+  if solid.material != :beam { return }
+  is_low = solid.from.y > room.storey.height * 0.6
   for end in [solid.from, solid.to] {
-    line(pen, at(end.x, room.top), at(end.x, room.top + end.y), 2.5, "#1d1624")
+    fixing = at(end.x, if is_low { room.bottom() } else { room.top })
+    line(pen, fixing, at(end.x, room.top + end.y), if is_low { 7.0 } else { 2.5 }, "#1d1624")
   }
 }
 
-pub fn draw_breeze(pen: Pen, breeze: Breeze, seconds: F64) {
+pub fn draw_breeze(pen: Pen, breeze: Breeze, seconds: F64, gust: F64) {
   pen.begin_path()
   for wisp in 0..22 {
     speed = breeze.strength * (22.0 + 14.0 * scatter(wisp + 40))
@@ -99,5 +101,5 @@ pub fn draw_breeze(pen: Pen, breeze: Breeze, seconds: F64) {
     pen.quadratic_curve_to(x, y + sway, x + 36.0, y)
   }
 
-  stroke(pen, 1.6, "rgb(200 225 255 / {(0.4 * mill.gust(seconds)).to_fixed(3)})")
+  stroke(pen, 1.6, "rgb(200 225 255 / {(0.4 * gust).to_fixed(3)})")
 }

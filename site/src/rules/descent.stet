@@ -5,7 +5,7 @@ import ./route { Route }
 import ./spindle { Spindle }
 import ./spinner { Spinner, tick }
 import ./vector { Vector, at }
-import ./yarn { Yarn }
+import ./yarn { Snap, Yarn }
 
 const push_grams = 11.0
 const tuft_reach = 52.0
@@ -22,7 +22,14 @@ const safe_climbing_pull = 60
 // `push` runs from -1 for left to 1 for right, and `pace` is how fast to let yarn out.
 pub data Controls { push: F64 = 0.0, pace: F64 = 0.0 }
 
-pub type Event = gathered(Tuft) | brushed(Vector) | kinked | escaped(Escape)
+pub type Event =
+  | gathered(Tuft)
+  | brushed(Vector)
+  | kinked
+  | escaped(Escape)
+  | landed
+  | snapped(Snap)
+
 pub type Outcome = underway | landed | snapped
 
 pub type Descent {
@@ -86,8 +93,9 @@ pub fn Descent.step(edit self, place: Mill, controls: Controls, edit events: Lis
 
   @pull = pull.round().to_int_clamped(0, 99_999)
   @yarn.bear(@pull)
-  if @yarn.snap is not none { return }
+  if @yarn.snap is some(snap) { return events.push(:snapped(snap)) }
   @is_in_basket = place.is_in_basket(@spindle.position)
+  if @is_in_basket { events.push(:landed) }
 
   // Landing takes the weight off the yarn, which ends any close call.
   felt = if @is_in_basket { 0 } else { @pull }
