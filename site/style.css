@@ -48,3 +48,8 @@ main.at-menu { display: block }
 
 dialog { border-color: #ffffff1f; background: #211829; color: var(--wool) }
 dialog h2 { font: 400 1.7rem/1.1 var(--font-heading) }
+dialog.result { display: grid; grid-auto-rows: max-content; gap: 12px; width: min(720px, 100vw - 16px); max-width: none; max-height: calc(100dvh - 16px); padding: 20px 20px 0; overflow-y: auto }
+dialog.result > * { margin-block: 0 }
+
+/* On a short screen the result scrolls, and its buttons stay in sight. */
+dialog.result footer { position: sticky; bottom: 0; margin: 0; padding: 8px 0 16px; background: inherit }

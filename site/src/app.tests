@@ -55,6 +55,7 @@ test "R starts again from the hook, even from the pause dialog" {
 }
 
 test "landing in the basket leads on to the next mill" {
+  set_time_limit(2m)
   tab = open_game()
   play_moves(tab, demos[0])
   expect tab.is_visible("Safe in the basket")

@@ -1,6 +1,7 @@
 // What's shown over the mill when a descent is paused, or over.
 import widgets/dialog { AlertDialog, Dialog }
 import ./game
+import ./result { Summary }
 
 pub view Paused() {
   <Dialog aria-label="Paused" on.close={game.resume()} on.keydown={press_key(event)}>
@@ -22,9 +23,7 @@ pub view Result() {
     on.close={game.show_menu()}
     on.keydown={press_key(event)}
   >
-    <h2>
-      if @has_landed { "Safe in the basket" } else { "Snapped!" }
-    </h2>
+    <Summary/>
     <footer>
       <button class="ghost" on.click={game.show_menu()}>"All mills"</button>
       if @has_landed and game.has_next_mill {

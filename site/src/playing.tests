@@ -65,3 +65,9 @@ fn keys_for(move: u8) -> List<Text> {
 
   keys
 }
+
+// A canvas's color at a point, written as in CSS.
+pub fn color_at(tab: BrowserTab, selector: Str, x: F64, y: F64) -> Text {
+  color = tab.color_at(css(selector), x, y)
+  "#{color.r.hex(2)}{color.g.hex(2)}{color.b.hex(2)}"
+}

@@ -1,3 +1,5 @@
+import test_tabs { wait }
+import ../playing { color_at, hold, open_game }
 import ../rules/mills { played }
 import ./hanging
 
@@ -20,4 +22,20 @@ test "the mark is on the thin stretch, and says how far off it is when it's out 
   expect caption(trip, placement(point, near)) == "Weakest · 108 g"
   far = Camera { ..near, focus: point + at(0.0, 625.0) }
   expect caption(trip, placement(point, far)) == "Weakest · 108 g · 2.5 m up"
+}
+
+// The window is 800 by 500, so a centimeter is 0.64 pixels, and the spindle settles at 224 pixels
+// down.
+test "the canvas always has the mark, which moves to a weaker stretch and waits at the edge"
+    with test_tabs {
+  tab = open_game()
+
+  // The leader is all alike, so its first stretch is marked, 129 cm above the spindle.
+  expect color_at(tab, "#stage", 390.0, 142.0) == color
+
+  // The first new stretch is weaker. It's 5 m above the spindle, and so out of sight.
+  hold(tab, "down", 5s)
+  wait(1s)
+  expect color_at(tab, "#stage", 390.0, 142.0) != color
+  expect color_at(tab, "#stage", 392.0, 18.0) == color
 }

@@ -16,38 +16,57 @@ pub table color_of(dye: Dye) -> Str {
 
 const shadow = "rgb(50 25 40 / 0.36)"
 
+// Where a stretch lies. `bend` is how far its middle is from the straight line between its ends.
+pub data Lie { from: Vector, to: Vector, bend: Vector = Vector {} }
+
+pub fn Lie.point(self, share: F64) -> Vector {
+  @from + (@to - @from) * share + @bend * (4.0 * share * (1.0 - share))
+}
+
 // `zoom` thickens the yarn, and `seed` keeps each stretch's stray fibers in the same place.
-pub fn draw_stretch(pen: Pen, yarn: Stretch, from: Vector, to: Vector, zoom: F64, seed: Int) {
+pub fn draw_stretch(pen: Pen, yarn: Stretch, lie: Lie, zoom: F64, seed: Int) {
   color = color_of(yarn.dye)
   width = zoom * 0.5 * F64(min(yarn.fleece, 13))
-  middle = (from + to) / 2.0
-  along = (to - from).unit()
-  line(pen, from, to, width, color)
+  middle = lie.point(0.5)
+  along = (lie.to - lie.from).unit()
+  pen.begin_path()
+  pen.move_to(lie.from.x, lie.from.y)
+  pen.quadratic_curve_to(middle.x + lie.bend.x, middle.y + lie.bend.y, lie.to.x, lie.to.y)
+  stroke(pen, width, color)
   if yarn.is_slub() {
-    oval(pen, middle, 8.0 * zoom, zoom * 0.33 * F64(yarn.fleece), color, tilt: along.angle())
+    girth = zoom * 0.31 * F64(yarn.fleece)
+    oval(pen, middle, 7.4 * zoom, girth + 0.7 * zoom, shadow, tilt: along.angle())
+    oval(pen, middle, 8.0 * zoom, girth, color, tilt: along.angle())
   }
 
   if yarn.is_loose() { draw_fuzz(pen, middle, along, width, color, seed) }
-  draw_twist(pen, yarn, from, to, width, zoom)
+  draw_twist(pen, yarn, lie, width, zoom)
   if yarn.is_kinked() {
-    outward = along.turned() * (if seed % 2 == 0 { zoom } else { -zoom })
-    line(pen, middle, middle + outward * 7.0, 3.4 * zoom, color)
-    ring(pen, middle + outward * 10.0, 3.0 * zoom, 2.2 * zoom, color)
+    draw_kink(pen, middle, along.turned() * (if seed % 2 == 0 { zoom } else { -zoom }), color)
   }
 }
 
 // The more twist there is, the more grooves there are, and the steeper they lie.
-fn draw_twist(pen: Pen, yarn: Stretch, from: Vector, to: Vector, width: F64, zoom: F64) {
+fn draw_twist(pen: Pen, yarn: Stretch, lie: Lie, width: F64, zoom: F64) {
   grooves = if yarn.is_loose() { 1 } else { 2 }
-  along = (to - from).unit()
-  slant = along.turned() * (width * 0.42) + along * (width * (0.9 - F64(yarn.twist) / 260.0))
   pen.begin_path()
   for groove in 0..grooves {
-    middle = from + (to - from) * ((F64(groove) + 0.2) / F64(grooves))
-    trace(pen, middle - slant, middle + slant)
+    share = (F64(groove) + 0.1) / F64(grooves)
+    along = (lie.point(share + 0.01) - lie.point(share)).unit()
+    slant = along.turned() * (width * 0.42) + along * (width * (0.72 - F64(yarn.twist) / 300.0))
+    trace(pen, lie.point(share) - slant, lie.point(share) + slant)
   }
 
   stroke(pen, 0.8 * zoom, shadow)
+}
+
+// A kink is a pigtail that sticks out from the yarn.
+fn draw_kink(pen: Pen, root: Vector, outward: Vector, color: Str) {
+  size = outward.length()
+  line(pen, root + outward * 3.0, root + outward * 6.0, 4.6 * size, shadow)
+  ring(pen, root + outward * 9.0, 2.6 * size, 3.4 * size, shadow)
+  line(pen, root, root + outward * 6.0, 3.2 * size, color)
+  ring(pen, root + outward * 9.0, 2.6 * size, 2.0 * size, color)
 }
 
 fn draw_fuzz(pen: Pen, middle: Vector, along: Vector, width: F64, color: Str, seed: Int) {

@@ -87,6 +87,7 @@ pub fn Descent.step(edit self, place: Mill, controls: Controls, edit events: Lis
   if @outcome() != :underway { return }
   @ticks += 1
   if @spinner.work(edit @yarn, @possible_pace(controls.pace)) { events.push(:kinked) }
+  @watch.note_size(@yarn.stretches.size)
   pull = @spindle.pull(@route, @line_length(), @spinner.pace)
   @swing(place, pull, controls.push, edit events)
   @gather(edit events)

@@ -4,7 +4,7 @@ pub const narrow_percent = 85
 const eased_percent = 70
 
 // `at` is the stretch that nearly went, and `room` is where the spindle was.
-pub data Escape { at: Size, pull: Int, strength: Int, room: Size }
+pub data Escape { at: Size, pull: Int, strength: Int, room: Size, is_unpicked: Bool = false }
 
 fn Escape.reaches(self, percent: Int) -> Bool { @pull * 100 >= @strength * percent }
 fn Escape.spare(self) -> Int { @strength - @pull }
@@ -16,6 +16,15 @@ pub type Watch {
 }
 
 pub fn Watch.new() -> Watch { Watch {} }
+
+// The yarn now has this many stretches, so any after those have been unpicked.
+pub fn Watch.note_size(edit self, stretches: Size) {
+  for edit escape in @escapes {
+    if escape.at >= stretches { escape.is_unpicked = true }
+  }
+
+  if edit @close_call is some(call) and call.at >= stretches { call.is_unpicked = true }
+}
 
 // Takes the state of the yarn at one moment, and returns an escape if one has just ended.
 pub fn Watch.note(edit self, moment: Escape) -> Escape? {

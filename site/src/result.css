@@ -1,0 +1,14 @@
+h2, p, figure, dl, dd, ol, li { margin: 0 }
+p { color: var(--faint); font-size: 0.92rem; line-height: 1.35 }
+
+figure { position: relative; border-radius: 12px; overflow: hidden; background: #171020 }
+canvas { display: block; width: 100%; height: auto }
+figure button { position: absolute; top: 6px; right: 6px }
+
+dl { display: flex; flex-wrap: wrap; justify-content: space-between; gap: 6px 18px }
+dt { font-size: 0.75rem; color: var(--faint) }
+dd { font: 400 1.25rem/1.2 var(--font-heading) }
+
+ol { display: flex; flex-wrap: wrap; gap: 4px 16px; padding: 0; font-size: 0.82rem }
+li { display: flex; align-items: center; gap: 6px }
+li b { min-width: 18px; border-radius: 9px; font-size: 0.7rem; line-height: 18px; text-align: center; color: var(--ink); background: #fff3d0 }

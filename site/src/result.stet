@@ -1,0 +1,100 @@
+// The skein that a descent made, with its figures.
+import browser
+import icons { Icon }
+import ./draw/hank
+import ./game
+import ./rules/escapes { Escape }
+import ./rules/skein { Fault, Skein }
+import ./words
+
+// The canvas has this many pixels for each unit of the picture.
+const sharpness = 2.0
+const winding_ms = 1100.0
+
+table lesson(fault: Fault) -> Str {
+  :thin      => "That stretch was hurried, and came out thin."
+  :loose     => "That stretch had too little twist. Brush the beams to keep the spin up."
+  :overswung => "The yarn was sound, but that was too much for it. Swing lower, and keep it taut."
+}
+
+pub view Summary() {
+  live made = Skein(game.trip)
+
+  <h2>
+    if @made.is_broken { "Snapped!" } else { "Safe in the basket" }
+  </h2>
+  <p id="verdict">{verdict(@made)}</p>
+  <figure>
+    <canvas
+      id="skein"
+      width={(hank.width * sharpness).to_int_clamped(1, 9999)}
+      height={(hank.height * sharpness).to_int_clamped(1, 9999)}
+      role="img"
+      aria-label="The skein"
+      on.mount={await wind_on(element)}
+    ></canvas>
+    <button
+      class="ghost icon"
+      aria-label="Save picture"
+      title="Save picture"
+      on.click={await save_picture()}
+    >
+      <Icon name={icons.download}/>
+    </button>
+  </figure>
+  <dl id="figures">
+    <div><dt>"Slubs"</dt><dd>"{@made.slubs()}"</dd></div>
+    <div><dt>"Kinks"</dt><dd>"{@made.kinks()}"</dd></div>
+    <div><dt>"Thin yarn"</dt><dd>{words.meters(@made.thin_length())}</dd></div>
+    <div><dt>"Narrow escapes"</dt><dd>"{@made.tags.size}"</dd></div>
+    <div>
+      <dt>"Fleece spun"</dt><dd>"{game.trip.yarn.spun()} of {game.trip.yarn.collected}"</dd>
+    </div>
+  </dl>
+  if not @made.tags.is_empty() {
+    <ol id="escapes" aria-label="Narrow escapes">
+      for i, tag in @made.tags key i { <li><b>"{i + 1}"</b><span>{story(tag.escape)}</span></li> }
+    </ol>
+  }
+}
+
+fn verdict(made: Skein) -> Text {
+  line = game.trip.yarn
+  place = "{words.meters(line.length_before(made.weakest))} from the hook"
+  snap = line.snap
+    else return "The ring marks the weakest stretch, {place}. It holds {line.strength()} g."
+  "A pull of {snap.pull} g broke a stretch that held {line.strength()} g, {place}. {lesson(made.fault())}"
+}
+
+fn story(escape: Escape) -> Text {
+  unpicked = if escape.is_unpicked { ", since unpicked" } else { "" }
+  "{game.place.rooms[escape.room].storey.name}: {escape.pull} g on {escape.strength} g{unpicked}"
+}
+
+fn wind_on(canvas: HTMLCanvasElement) {
+  if Window.matches_media("(prefers-reduced-motion: reduce)") { return paint(canvas, 1.0) }
+  paint(canvas, 0.0)
+  start = await Window.next_frame()
+  var wound = 0.0
+  while wound < 1.0 {
+    wound = min(1.0, (await Window.next_frame() - start) / winding_ms)
+    paint(canvas, wound)
+  }
+}
+
+fn paint(canvas: HTMLCanvasElement, wound: F64) {
+  pen = canvas.get_context("2d") else return
+  pen.set_transform(sharpness, 0, 0, sharpness, 0, 0)
+  detail = "{words.meters(game.trip.yarn.length())} in {words.seconds(game.trip.milliseconds())}"
+  hank.draw(pen, Skein(game.trip), game.place.plan.name, detail, wound)
+}
+
+fn save_picture() {
+  canvas = document.element("canvas#skein")
+  name = "{game.place.plan.name} skein.png"
+
+  // The yarn may still be winding on, and the picture should have all of it.
+  paint(canvas, 1.0)
+  picture = await canvas.blob("image/png") else return
+  Files.download(File([picture], name, type: "image/png"))
+}

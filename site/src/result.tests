@@ -1,0 +1,35 @@
+import test_tabs { css, wait }
+import ./playing { open_game, play_moves, reckless }
+import ./rules/recording { demos }
+
+with test_tabs
+
+// This yarn has 53 stretches. The 19th to the 51st are thin, the 35th is the first with only 4
+// units of fleece, and the last is a kink.
+test "a snap says where and why, and lists the escapes before it" {
+  tab = open_game()
+  play_moves(tab, reckless)
+  expect tab.texts(css("#verdict")) == [
+    "A pull of 146 g broke a stretch that held 72 g, 3.4 m from the hook. That stretch was hurried, and came out thin.",
+  ]
+  expect tab.texts(css("#figures dd")) == ["0", "1", "3.3 m", "2", "374 of 1182"]
+  expect tab.texts(css("#escapes span"))
+    == ["Carding room: 68 g on 72 g", "Carding room: 72 g on 72 g"]
+
+  tab.click("Save picture")
+  wait(1s)
+  expect tab.downloads().map(it => (it.name, it.body[1..4] == "PNG".bytes))
+    == [("Lark Mill skein.png", true)]
+}
+
+// This has the leader's 12 stretches of 11 units, 106 of 10 units, and one of 14, which isn't a
+// slub.
+test "a clean landing has no flaws to list, and still marks its weakest stretch" {
+  set_time_limit(2m)
+  tab = open_game()
+  play_moves(tab, demos[0])
+  expect tab.texts(css("#verdict"))
+    == ["The ring marks the weakest stretch, 1.2 m from the hook. It holds 180 g."]
+  expect tab.texts(css("#figures dd")) == ["0", "0", "0.0 m", "0", "1206 of 1882"]
+  expect tab.count(css("#escapes")) == 0
+}

@@ -1,0 +1,50 @@
+// The yarn that a descent made, and its story.
+import ./descent { Descent }
+import ./escapes { Escape }
+import ./stretch { Stretch }
+import ./yarn
+
+// Why the stretch that broke couldn't take the pull.
+pub type Fault = thin | loose | overswung
+
+// A tag is tied on at the stretch that nearly went. If that has been unpicked, the tag goes at the
+// same place in the yarn that replaced it, or else at the end.
+pub data Tag { escape: Escape, at: Size }
+
+pub data Skein { stretches: List<Stretch>, tags: List<Tag>, weakest: Size, is_broken: Bool }
+
+pub fn Skein.new(trip: Descent) -> Skein {
+  claim result.stretches == trip.yarn.stretches
+
+  // Every narrow escape has a tag, in the order that they happened, and every tag is on the yarn.
+  claim result.tags.size == trip.watch.escapes.size
+  claim every i, tag in result.tags {
+    tag.escape == trip.watch.escapes[i] and tag.at < result.stretches.size
+  }
+
+  claim yarn.is_weakest(result.stretches, result.weakest)
+
+  last = trip.yarn.stretches.size - 1
+  Skein {
+    stretches: trip.yarn.stretches,
+    tags: trip.watch.escapes.map(escape => Tag { escape, at: min(escape.at, last) }),
+    weakest: trip.yarn.weakest(),
+    is_broken: trip.outcome() == :snapped,
+  }
+}
+
+pub fn Skein.slubs(self) -> Size { @stretches.count(it => it.is_slub()) }
+pub fn Skein.kinks(self) -> Size { @stretches.count(it => it.is_kinked()) }
+
+pub fn Skein.thin_length(self) -> Int {
+  @stretches.filter(it => it.is_thin()).sum(it => it.length())
+}
+
+// If the stretch was both thin and loose, this is whichever cost it more.
+pub fn Skein.fault(self) -> Fault {
+  worst = @stretches[@weakest]
+  if_firm = Stretch { ..worst, twist: stretch.firm_twist }.strength()
+  if_even = Stretch { ..worst, fleece: max(worst.fleece, stretch.even_fleece) }.strength()
+  if max(if_firm, if_even) == worst.strength() { return :overswung }
+  if if_firm > if_even { :loose } else { :thin }
+}

@@ -1,0 +1,31 @@
+import ./mills { played }
+
+fn skein_of(stretches: List<Stretch>) -> Skein {
+  Skein { stretches, tags: [], weakest: 0, is_broken: true }
+}
+
+test "slubs, kinks and thin yarn are each counted" {
+  made = skein_of(
+    [(15, 60), (14, 150), (18, 160), (7, 60), (4, 150), (8, 149)].map(((fleece, twist)) => Stretch {
+      fleece,
+      twist,
+    })
+  )
+  expect (made.slubs(), made.kinks(), made.thin_length()) == (2, 3, 13)
+}
+
+test "a break is blamed on whatever weakened the stretch most" {
+  expect skein_of([Stretch { fleece: 5, twist: 35 }]).fault() == :thin
+  expect skein_of([Stretch { fleece: 9, twist: 5 }]).fault() == :loose
+  expect skein_of([Stretch { fleece: 16, twist: 5 }]).fault() == :loose
+  expect skein_of([Stretch { fleece: 11, twist: 60 }]).fault() == :overswung
+}
+
+test "an escape keeps its tag when its stretch has been unpicked" {
+  before = Skein(played(0, "bbbbbbb5555"))
+  expect before.tags.map(it => (it.at, it.escape.is_unpicked)) == [(before.weakest, false)]
+
+  after = Skein(played(0, "bbbbbbb5555" + "8".repeat(16)))
+  expect after.stretches.size == 12 and after.tags.size >= 1
+  expect after.tags.all(it => it.at == 11 and it.escape.is_unpicked)
+}
