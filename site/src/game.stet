@@ -1,6 +1,7 @@
 // The game that's being played, and the loop that moves it on.
 import ./controls
 import ./draw/effects { Effects }
+import ./records
 import ./rules/descent { Controls, Descent, Event }
 import ./rules/mill { Mill }
 import ./rules/mills { plans }
@@ -103,7 +104,13 @@ fn advance(milliseconds: F64) {
     tick()
   }
 
-  if @phase == :playing and @trip.outcome() != :underway { enter(:ending) }
+  if @phase == :playing and @trip.outcome() != :underway { end() }
+}
+
+// A landing is saved at once, in case the player restarts before seeing the result.
+fn end() {
+  enter(:ending)
+  if @trip.outcome() == :landed { records.add_landing(@trip, @place.plan) }
 }
 
 fn tick() {

@@ -29,6 +29,9 @@ p { margin: 0; font-size: 0.95rem; color: var(--faint) }
 .mills button[aria-pressed="true"] { border-color: #e9a94a; background: #e9a94a1c }
 .mills b { font: 600 1.05rem var(--font-heading) }
 .mills small { grid-column: 1; color: var(--faint) }
+.record { grid-area: 1 / 2 / 3; display: grid; justify-items: end; font-size: 0.75rem; line-height: 1.2; color: var(--faint) }
+.rosette { font-size: 1.1rem; color: #ffffff30 }
+.rosette.won { color: #f4d060 }
 
 #play { min-height: 46px; font-size: 1.05rem }
 

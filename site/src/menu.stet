@@ -1,7 +1,11 @@
 // The first screen, where a mill is chosen.
 import icons { Icon }
 import ./game
+import ./records
+import ./rules/mill { Plan }
 import ./rules/mills { plans }
+import ./rules/prizes { Rosette }
+import ./words
 
 pub view Menu() {
   <section class="menu">
@@ -21,6 +25,7 @@ pub view Menu() {
         >
           <b>{plan.name}</b>
           <small>{plan.about}</small>
+          <Record plan={plan}/>
         </button>
       }
     </div>
@@ -39,4 +44,22 @@ pub view Menu() {
       <li><i class="tuft"></i>"Gather tufts for more fleece, and land in the basket."</li>
     </ul>
   </section>
+}
+
+view Record(plan: Plan) {
+  live best = records.best_in(plan)
+
+  <span class="record">
+    <span>
+      for rosette in Rosette.all {
+        is_won = @best?.rosettes.has(rosette) else false
+        <span class="rosette" class.won={is_won} title={rosette.label(plan)}>
+          <Icon name={icons.award}/>
+        </span>
+      }
+    </span>
+    if @best is some(best) {
+      <span class="best">{words.seconds(best.milliseconds)}</span>
+    }
+  </span>
 }

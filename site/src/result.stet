@@ -4,6 +4,7 @@ import icons { Icon }
 import ./draw/hank
 import ./game
 import ./rules/escapes { Escape }
+import ./rules/prizes { Rosette, rosettes_for }
 import ./rules/skein { Fault, Skein }
 import ./words
 
@@ -20,9 +21,14 @@ table lesson(fault: Fault) -> Str {
 pub view Summary() {
   live made = Skein(game.trip)
 
-  <h2>
-    if @made.is_broken { "Snapped!" } else { "Safe in the basket" }
-  </h2>
+  <div class="heading">
+    if @made.is_broken {
+      <h2>"Snapped!"</h2>
+    } else {
+      <h2>"Safe in the basket"</h2>
+      <Rosettes/>
+    }
+  </div>
   <p id="verdict">{verdict(@made)}</p>
   <figure>
     <canvas
@@ -56,6 +62,22 @@ pub view Summary() {
       for i, tag in @made.tags key i { <li><b>"{i + 1}"</b><span>{story(tag.escape)}</span></li> }
     </ol>
   }
+}
+
+view Rosettes() {
+  live won = rosettes_for(game.trip, game.place.plan)
+
+  <ul id="rosettes" aria-label="Rosettes">
+    for rosette in Rosette.all {
+      <li class.won={@won.has(rosette)}>
+        <Icon name={if @won.has(rosette) { icons.award } else { icons.x }}/>
+        <span class="sr-only">
+          if @won.has(rosette) { "Won: " } else { "Missed: " }
+        </span>
+        {rosette.label(game.place.plan)}
+      </li>
+    }
+  </ul>
 }
 
 fn verdict(made: Skein) -> Text {

@@ -2,8 +2,10 @@ import ./descent { Descent, Event }
 import ./mill { Mill }
 import ./recording
 
-pub fn played(number: Size, moves: Str) -> Descent {
-  place = Mill(plans[number])
+pub fn played(number: Size, moves: Str) -> Descent { played_in(plans[number], moves) }
+
+pub fn played_in(plan: Plan, moves: Str) -> Descent {
+  place = Mill(plan)
   var trip = Descent(place), events = List<Event>()
   while trip.outcome() == :underway and trip.ticks < (moves.size + 4) * recording.ticks_a_beat {
     trip.step(place, recording.controls_at(moves, trip.ticks), edit events)

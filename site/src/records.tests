@@ -1,0 +1,50 @@
+import test_tabs { BrowserTab, css, wait }
+import ./playing { open_game, open_menu, play_moves, reckless }
+import ./rules/recording { demos }
+
+with test_tabs
+
+fn shown(tab: BrowserTab) -> (List<Text>, Int) {
+  (tab.texts(css(".best")), tab.count(css(".rosette.won")))
+}
+
+test "a slower landing adds its rosettes but keeps the best time, even after a reload" {
+  set_time_limit(2m)
+  tab = open_game()
+  tab.store(
+    :local,
+    "records",
+    `{"mills":{"Lark Mill":{"milliseconds":9050,"rosettes":["under_par"]}}}`,
+  )
+  play_moves(tab, demos[0])
+  expect tab.count(css("#rosettes .won")) == 3 and tab.has_text(css("#rosettes"), "Under 20 s")
+  tab.reload()
+  expect shown(tab) == (["9.0 s"], 3)
+}
+
+test "a landing counts even if the player restarts before its result is shown" {
+  set_time_limit(2m)
+  tab = open_game()
+  play_moves(tab, demos[0], then_wait: 200ms)
+  tab.press("r")
+  tab.click("Pause")
+  tab.click("All mills")
+  expect shown(tab) == (["11.3 s"], 3)
+}
+
+test "neither a snap nor the demo's landing is recorded" {
+  set_time_limit(2m)
+  tab = open_game()
+  play_moves(tab, reckless)
+  tab.click("All mills")
+  tab.set_frame_rate(10)
+  wait(14s)
+  expect shown(tab) == ([], 0)
+}
+
+test "records that can't be read don't stop the game" {
+  tab = open_menu()
+  tab.store(:local, "records", `{"mills":{"Lark Mill":{"milliseconds":-1}}}`)
+  tab.reload()
+  expect shown(tab) == ([], 0) and tab.is_visible("Play Lark Mill")
+}

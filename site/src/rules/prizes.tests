@@ -1,0 +1,33 @@
+import ./mill
+import ./mills { plans, played, played_in }
+import ./vector { at }
+import ./recording { demos }
+
+test "a snap wins nothing, even with no kinks and time to spare" {
+  trip = played(0, "bbbbbbbb4444466666")
+  expect trip.outcome() == :snapped and rosettes_for(trip, plans[0]) == []
+}
+
+test "the first mill's demo takes 11.4 seconds, which is under a par of 12 but not of 11" {
+  trip = played(0, demos[0])
+  expect rosettes_for(trip, Plan { ..plans[0], par_seconds: 12 })
+    == [:every_tuft, :no_kinks, :under_par]
+  expect rosettes_for(trip, Plan { ..plans[0], par_seconds: 11 }) == [:every_tuft, :no_kinks]
+}
+
+test "a landing that leaves a tuft behind and kinks the yarn wins neither rosette" {
+  beam = mill.Solid { material: :beam, from: at(435.0, 150.0), to: at(435.0, 400.0), radius: 14.0 }
+  tuft = mill.Tuft { position: at(50.0, 50.0), fleece: 10, dye: :moss }
+  shaft = mill.Storey {
+    name: "Shaft",
+    machine: :loom,
+    height: 600.0,
+    exit: 400.0,
+    solids: [beam],
+    tufts: [tuft],
+  }
+
+  plan = Plan { ..plans[0], storeys: [shaft] }
+  trip = played_in(plan, "2".repeat(10) + "5".repeat(6) + "2".repeat(20))
+  expect rosettes_for(trip, plan) == [:under_par]
+}
