@@ -21,6 +21,7 @@ main { position: fixed; inset: 0; overflow: hidden; background: var(--ink); colo
 .panel.right { right: 12px }
 
 .tools { display: flex; justify-content: space-between; margin: 8px -6px -6px }
+.tools button { color: var(--faint); background: none }
 
 .advice { position: absolute; inset: auto 210px 12px; margin: 0; text-align: center; pointer-events: none }
 .advice span { display: inline-block; padding: 7px 16px; border-radius: 16px; line-height: 1.3; background: #1a1322e0 }

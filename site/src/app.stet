@@ -6,6 +6,7 @@ import ./gauges { Gauges, Progress }
 import ./menu { Menu }
 import ./pads { Pads }
 import ./rules/advice { advice_for }
+import ./sound
 import ./stage { Stage }
 
 view Page() {
@@ -29,6 +30,15 @@ view Panels() {
   <div class="panel right">
     <Progress/>
     <div class="tools">
+      <button
+        class="ghost icon"
+        aria-label="Sound"
+        aria-pressed={sound.is_on}
+        title="Sound (M)"
+        on.click={sound.toggle()}
+      >
+        <Icon name={if sound.is_on { icons.volume_2 } else { icons.volume_x }}/>
+      </button>
       <button class="ghost icon" aria-label="Restart" title="Restart (R)" on.click={game.start()}>
         <Icon name={icons.rotate_ccw}/>
       </button>
@@ -48,6 +58,7 @@ fn press_key(event: KeyEvent) {
   controls.press_key(event)
   if event.repeat { return }
   match event.key {
+    "m" | "M" => sound.toggle()
     "r" | "R" => game.start()
     "p" | "P" | "Escape" => {
       // Otherwise the same Escape would close the dialog that it opens.

@@ -87,3 +87,14 @@ test "the demo behind the menu is no part of the game" {
   tab.click("All mills")
   expect tab.is_visible("Play Gale Mill")
 }
+
+test "the sound can be turned off, and stays off after a reload" {
+  tab = open_game()
+  expect tab.attribute("Sound", "aria-pressed") == "true"
+  tab.press("m")
+  tab.reload()
+  tab.click("Play Lark Mill")
+  expect tab.attribute("Sound", "aria-pressed") == "false"
+  tab.click("Sound")
+  expect tab.attribute("Sound", "aria-pressed") == "true"
+}

@@ -7,6 +7,7 @@ import ./rules/mill { Mill }
 import ./rules/mills { plans }
 import ./rules/recording
 import ./rules/spinner { tick_ms }
+import ./sound
 
 // The menu has a demo playing behind it. A descent is `ready` until the first press, which starts
 // its clock, and it's `ending` for a moment before its result is shown.
@@ -34,6 +35,7 @@ pub fn choose(number: Size) {
 }
 
 pub fn start() {
+  sound.wake()
   reset()
   enter(:ready)
 }
@@ -117,6 +119,9 @@ fn tick() {
   var events = List<Event>()
   @trip.step(@place, if @phase == :menu { demo_controls() } else { controls.wanted }, edit events)
   for event in events { @extras.react(event, @trip) }
+  if @phase == :menu { return }
+  for event in events { sound.react(event, @trip) }
+  sound.follow_strain(@trip)
 }
 
 fn demo_controls() -> Controls {

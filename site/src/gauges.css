@@ -28,7 +28,8 @@ dd { margin: 0; font-weight: 600; white-space: nowrap }
 
 @media (max-aspect-ratio: 39/25) {
   .gauges { grid-template-columns: repeat(3, minmax(0, 1fr)); gap: 12px }
-  .progress { display: flex; gap: 12px; font-size: 0.85rem }
+  .progress { display: flex; gap: 0; font-size: 0.85rem; line-height: 1.2 }
+  .progress > div { display: block; min-width: 54px }
   b { font-size: 1rem }
   small { font-size: 0.68rem }
 }

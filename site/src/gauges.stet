@@ -70,6 +70,7 @@ pub view Progress() {
 
   <dl class="progress">
     <div><dt>"Time"</dt><dd id="time">{words.seconds(game.trip.milliseconds())}</dd></div>
+    <div><dt>"Par"</dt><dd>"{game.place.plan.par_seconds} s"</dd></div>
     <div><dt>"Yarn"</dt><dd id="length">{words.meters(game.trip.yarn.length())}</dd></div>
     <div>
       <dt>"Tufts"</dt><dd id="tufts">"{@all_tufts - game.trip.tufts.size} of {@all_tufts}"</dd>
