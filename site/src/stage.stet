@@ -17,12 +17,17 @@ fn animate(canvas: HTMLCanvasElement) {
     fit(canvas, F64(width) * ratio, F64(height) * ratio)
     pen.set_transform(ratio, 0, 0, ratio, 0, 0)
 
-    // The demo stands back a little, to show the whole building.
-    zoom = if game.phase == :menu and width > 500 { 0.8 } else { 1.0 }
-    var lens = Camera { width: F64(width), height: F64(height), zoom }
+    var lens = Camera { width: F64(width), height: F64(height), margin: margin(F64(width)) }
     lens.look_at(game.extras.focus, game.place.depth())
     scene.draw(pen, game.place, game.trip, game.extras, lens)
   }
+}
+
+// The demo stands back a little, to show the whole building. In a game, style.css floats the panels
+// over the sides of a wide window, and they mustn't hide any of the mill.
+fn margin(width: F64) -> F64 {
+  if game.phase == :menu { return width * 0.1 }
+  if Window.matches_media("(max-aspect-ratio: 39/25)") { 0.0 } else { min(200.0, width * 0.3) }
 }
 
 // Setting a canvas's size wipes it, so that's only done when the size has changed.

@@ -6,11 +6,12 @@ import ../rules/vector { Vector, at }
 const least_width = mill.width + 44.0
 const least_height = 780.0
 
-// The sizes are in CSS pixels, and `focus` is the point of the mill that's in the middle.
-pub data Camera { width: F64, height: F64, focus: Vector = Vector {}, zoom: F64 = 1.0 }
+// The sizes are in CSS pixels, and `focus` is the point of the mill that's in the middle. The mill
+// keeps out of the margin on either side.
+pub data Camera { width: F64, height: F64, focus: Vector = Vector {}, margin: F64 = 0.0 }
 
 pub fn Camera.scale(self) -> F64 {
-  max(0.01, @zoom * min(@width / least_width, @height / least_height))
+  max(0.01, min((@width - 2.0 * @margin) / least_width, @height / least_height))
 }
 
 pub fn Camera.to_screen(self, point: Vector) -> Vector {
@@ -28,7 +29,7 @@ pub fn Camera.sees(self, top: F64, bottom: F64) -> Bool {
 // Looks at this height, or as near as it can without showing much empty sky or ground.
 pub fn Camera.look_at(edit self, y: F64, depth: F64) {
   half = @height / (2.0 * @scale())
-  @focus = at(mill.width / 2.0, min(max(y, half - 240.0), depth + 70.0 - half))
+  @focus = at(mill.width / 2.0, min(max(y, half - 240.0), depth + 120.0 - half))
 }
 
 // The heights on the screen that are a whole number of `spacing` below `top`, as far as `bottom`.

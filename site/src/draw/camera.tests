@@ -17,5 +17,5 @@ test "the camera stops at the roof and at the ground" {
   lens.look_at(0.0, 2000.0)
   expect lens.top_left().y == -240.0
   lens.look_at(1990.0, 2000.0)
-  expect lens.bottom_right().y == 2070.0
+  expect lens.bottom_right().y == 2120.0
 }

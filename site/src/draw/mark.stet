@@ -61,20 +61,27 @@ pub fn draw(pen: Pen, trip: Descent, stretch: Vector, lens: Camera) {
   draw_tag(pen, caption(trip, spot), spot.position, lens, is_urgent)
 }
 
-// The tag goes on whichever side has more room.
+// The middle of a tag that reaches `half` either way. It goes to the right of the mark if it fits
+// there, or else to the left, or else under it.
+fn tag_center(beside: Vector, half: F64, lens: Camera) -> Vector {
+  (least, most) = (lens.margin + half + 12.0, lens.width - lens.margin - half - 12.0)
+  for x in [beside.x + half + 30.0, beside.x - half - 30.0] {
+    if least <= x <= most { return at(x, beside.y) }
+  }
+
+  at(
+    max(least, min(beside.x, most)),
+    beside.y + (if beside.y < lens.height - 50.0 { 27.0 } else { -27.0 }),
+  )
+}
+
 fn draw_tag(pen: Pen, text: Str, beside: Vector, lens: Camera, is_urgent: Bool) {
   pen.font = "600 12px system-ui, sans-serif"
   half = pen.measure_text(text).width / 2.0
-  side = if beside.x > lens.width / 2.0 + 1.0 { -1.0 } else { 1.0 }
-  x = max(half + 12.0, min(beside.x + side * (half + 34.0), lens.width - half - 12.0))
-  line(
-    pen,
-    at(x - half, beside.y),
-    at(x + half, beside.y),
-    21.0,
-    if is_urgent { color } else { "rgb(26 16 32 / 0.8)" },
-  )
+  center = tag_center(beside, half, lens)
+  backing = if is_urgent { color } else { "rgb(26 16 32 / 0.8)" }
+  line(pen, center - at(half, 0.0), center + at(half, 0.0), 21.0, backing)
   pen.text_align = :center
   pen.fill_style = if is_urgent { "#1a1020" } else { "#ffc9d2" }
-  pen.fill_text(text, x, beside.y + 4.0)
+  pen.fill_text(text, center.x, center.y + 4.0)
 }

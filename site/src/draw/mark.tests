@@ -24,18 +24,26 @@ test "the mark is on the thin stretch, and says how far off it is when it's out 
   expect caption(trip, placement(point, far)) == "Weakest · 108 g · 2.5 m up"
 }
 
-// The window is 800 by 500, so a centimeter is 0.64 pixels, and the spindle settles at 224 pixels
-// down.
+test "the tag never covers the mark, even on a narrow phone" {
+  beside = at(F64(each(0..=16)) * 20.0, each(20.0, 300.0, 480.0))
+  center = tag_center(beside, 95.0, Camera { width: 320.0, height: 500.0 })
+  expect (beside - beside.nearest_on(center - at(95.0, 0.0), center + at(95.0, 0.0))).length()
+    > 24.0
+  expect 105.0 < center.x < 215.0 and 10.0 < center.y < 490.0
+}
+
+// The mill has the middle 400 pixels, so a centimeter is 0.474 of one. The top of the screen starts
+// 240 cm above the roof.
 test "the canvas always has the mark, which moves to a weaker stretch and waits at the edge"
     with test_tabs {
   tab = open_game()
 
-  // The leader is all alike, so its first stretch is marked, 129 cm above the spindle.
-  expect color_at(tab, "#stage", 390.0, 142.0) == color
+  // The leader is all alike, so its first stretch is marked, 46 cm below the roof.
+  expect color_at(tab, "#stage", 390.0, 135.0) == color
 
   // The first new stretch is weaker. It's 5 m above the spindle, and so out of sight.
   hold(tab, "down", 5s)
   wait(1s)
-  expect color_at(tab, "#stage", 390.0, 142.0) != color
+  expect color_at(tab, "#stage", 390.0, 135.0) != color
   expect color_at(tab, "#stage", 392.0, 18.0) == color
 }
