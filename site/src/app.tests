@@ -1,5 +1,5 @@
 import test_tabs { BrowserTab, css, wait }
-import ./playing { hold, open_game, open_menu, play_moves, reckless, time_shown }
+import ./playing { color_at, hold, open_game, open_menu, play_moves, reckless, time_shown }
 import ./rules/recording { demos }
 
 with test_tabs
@@ -97,4 +97,31 @@ test "the sound can be turned off, and stays off after a reload" {
   expect tab.attribute("Sound", "aria-pressed") == "false"
   tab.click("Sound")
   expect tab.attribute("Sound", "aria-pressed") == "true"
+}
+
+test "random clicks and keys never break the page" {
+  set_time_limit(2m)
+  tab = open_game()
+  tab.run_random_steps(40)
+}
+
+test "with reduced motion the demo stays still, but the game still plays" {
+  tab = open_menu()
+  tab.set_reduced_motion(true)
+  wait(200ms)
+  column = List.filled_by(12, i => 100.0 + 20.0 * F64(i))
+  before = column.map(y => color_at(tab, "#stage", 200.0, y))
+  wait(2s)
+  expect column.map(y => color_at(tab, "#stage", 200.0, y)) == before
+  tab.click("Play Lark Mill")
+  hold(tab, "down", 1060ms)
+  expect time_shown(tab) == "1.0 s"
+}
+
+test "low spin is called out, and so is lying on the floor without any" {
+  tab = open_game()
+  expect gauge(tab, "spin") == ["70", "Twist is good"]
+  hold(tab, "down", 9s)
+  expect gauge(tab, "spin") == ["0", "Twist is too low"]
+  expect tab.has_text(css(".advice"), "The spin has run down")
 }

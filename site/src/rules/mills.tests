@@ -1,3 +1,4 @@
+import random
 import ./descent { Descent, Event }
 import ./mill { Mill }
 import ./recording
@@ -32,4 +33,28 @@ test "Thrift Mill has too little fleece for even yarn, even straight down" {
   // Even yarn takes one unit of fleece for each centimeter.
   all_fleece = Descent(place).yarn.collected + place.tufts.sum(it => Int(it.fleece))
   expect F64(all_fleece) < place.basket.y - mill.basket_depth / 2.0 - mill.hook_height
+}
+
+// A player who mashes the keys, after following the demo for a while to get deep into the mill.
+test "wild play in any mill leaves the spindle indoors, and the yarn clear of everything" (
+  seed: u16,
+) {
+  var rng = random.new(seed)
+  number = rng.below(plans.size)
+  demo = recording.demos[number]
+  var moves: Text = demo[..rng.below(demo.size)]
+  for _ in 0..10 {
+    moves.add(["1", "3", "4", "6", "7", "9", "a", "c"][rng.below(8)].repeat(rng.between(1, 7)))
+  }
+
+  place = Mill(plans[number])
+  trip = played(number, moves)
+  expect 0.0 < trip.spindle.position.x < mill.width
+    and 0.0 < trip.spindle.position.y < place.depth()
+  for share in 0..=300 {
+    point = trip.route.point_at(trip.route.length() * F64(share) / 300.0)
+    expect place.solids.all(
+      it => (point - point.nearest_on(it.from, it.to)).length() > it.radius - 1.0
+    )
+  }
 }
