@@ -125,3 +125,13 @@ test "low spin is called out, and so is lying on the floor without any" {
   expect gauge(tab, "spin") == ["0", "Twist is too low"]
   expect tab.has_text(css(".advice"), "The spin has run down")
 }
+
+test "the bars are as long as their figures say" {
+  tab = open_game()
+  whole = tab.bounding_box(css("#pull .bar")).width
+  widths = tab.bounding_boxes(css(".bar .fill, .bar .beyond"))
+    .map(it => (it.width / whole * 100.0).round())
+
+  // That's 50 g of 220, the part past 198 g, a spin of 70, and 650 units of 782.
+  expect widths == [22.0, 10.0, 70.0, 83.0]
+}

@@ -43,3 +43,18 @@ test "the picture has the yarn in its colors, a tag for each escape, and a ring 
   expect tag_positions(made, lies).map(it => color_in_picture(tab, it + at(7.0, 0.0), lies))
     == [tag_color, tag_color]
 }
+
+test "a slub is drawn fatter than the yarn on either side of it" with test_tabs {
+  moves = "255555bbbbbbbb55444444666666"
+  tab = open_game()
+  play_moves(tab, moves, then_wait: 3500ms)
+  made = Skein(played(0, moves))
+  slub = made.stretches.find_where(it => it.is_slub()) else panic("the pause left no slub")
+  lies = winding(made.stretches.size)
+  is_fat = [slub - 1, slub, slub + 1].map(i => {
+    beside = lies[i].point(0.5) - (lies[i].to - lies[i].from).unit().turned() * 7.6
+    color_in_picture(tab, beside, lies) == wool.color_of(made.stretches[i].dye)
+  })
+
+  expect is_fat == [false, true, false] and tab.texts(css("#figures dd"))[0] == "1"
+}
