@@ -1,4 +1,5 @@
 import icons { Icon }
+import widgets/tooltips { Tooltips }
 import ./controls
 import ./dialogs { Paused, Result }
 import ./game
@@ -17,6 +18,7 @@ view Page() {
     on.keyup={controls.release_key(event)}
   >
     <Stage/>
+    <Tooltips/>
     if game.phase == :menu { <Menu/> } else { <Panels/> }
     if game.phase == :paused { <Paused/> }
     if game.phase == :finished { <Result/> }
@@ -34,15 +36,28 @@ view Panels() {
         class="ghost icon"
         aria-label="Sound"
         aria-pressed={sound.is_on}
-        title="Sound (M)"
+        data-tip="Sound"
+        data-tip-keys="M"
         on.click={sound.toggle()}
       >
         <Icon name={if sound.is_on { icons.volume_2 } else { icons.volume_x }}/>
       </button>
-      <button class="ghost icon" aria-label="Restart" title="Restart (R)" on.click={game.start()}>
+      <button
+        class="ghost icon"
+        aria-label="Restart"
+        data-tip="Restart"
+        data-tip-keys="R"
+        on.click={game.start()}
+      >
         <Icon name={icons.rotate_ccw}/>
       </button>
-      <button class="ghost icon" aria-label="Pause" title="Pause (P)" on.click={game.pause()}>
+      <button
+        class="ghost icon"
+        aria-label="Pause"
+        data-tip="Pause"
+        data-tip-keys="P"
+        on.click={game.pause()}
+      >
         <Icon name={icons.pause}/>
       </button>
     </div>

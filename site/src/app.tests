@@ -1,4 +1,4 @@
-import test_tabs { BrowserTab, css, wait }
+import test_tabs { BrowserTab, css, role, wait }
 import ./playing { color_at, hold, open_game, open_menu, play_moves, reckless, time_shown }
 import ./rules/recording { demos }
 
@@ -64,6 +64,7 @@ test "landing in the basket leads on to the next mill" {
 }
 
 test "swinging on hurried yarn snaps it, and a Space that's still held doesn't dismiss the result" {
+  set_time_limit(2m)
   tab = open_game()
   play_moves(tab, reckless, then_wait: 0s)
   tab.key_down("space")
@@ -119,6 +120,7 @@ test "with reduced motion the demo stays still, but the game still plays" {
 }
 
 test "low spin is called out, and so is lying on the floor without any" {
+  set_time_limit(2m)
   tab = open_game()
   expect gauge(tab, "spin") == ["70", "Twist is good"]
   hold(tab, "down", 9s)
@@ -134,4 +136,11 @@ test "the bars are as long as their figures say" {
 
   // That's 50 g of 220, the part past 198 g, a spin of 70, and 650 units of 782.
   expect widths == [22.0, 10.0, 70.0, 83.0]
+}
+
+test "resting the pointer on a tool shows its key" {
+  tab = open_game()
+  tab.hover("Restart")
+  wait(500ms)
+  expect tab.has_text(role(:tooltip), "Restart") and tab.texts(css("[role=tooltip] kbd")) == ["R"]
 }

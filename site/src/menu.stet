@@ -53,7 +53,7 @@ view Record(plan: Plan) {
     <span>
       for rosette in Rosette.all {
         is_won = @best?.rosettes.has(rosette) else false
-        <span class="rosette" class.won={is_won} title={rosette.label(plan)}>
+        <span class="rosette" class.won={is_won} data-tip={rosette.label(plan)}>
           <Icon name={icons.award}/>
         </span>
       }

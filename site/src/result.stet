@@ -42,7 +42,7 @@ pub view Summary() {
     <button
       class="ghost icon"
       aria-label="Save picture"
-      title="Save picture"
+      data-tip="Save picture"
       on.click={await save_picture()}
     >
       <Icon name={icons.download}/>

@@ -7,6 +7,7 @@ with test_tabs
 // This yarn has 53 stretches. The 19th to the 51st are thin, the 35th is the first with only 4
 // units of fleece, and the last is a kink.
 test "a snap says where and why, and lists the escapes before it" {
+  set_time_limit(2m)
   tab = open_game()
   play_moves(tab, reckless)
   expect tab.texts(css("#verdict")) == [

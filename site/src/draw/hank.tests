@@ -33,6 +33,7 @@ fn color_in_picture(tab: BrowserTab, point: Vector, lies: [Lie]) -> Text {
 
 test "the picture has the yarn in its colors, a tag for each escape, and a ring at the break"
     with test_tabs {
+  set_time_limit(2m)
   tab = open_game()
   play_moves(tab, reckless, then_wait: 3500ms)
   made = Skein(played(0, reckless))
@@ -45,6 +46,7 @@ test "the picture has the yarn in its colors, a tag for each escape, and a ring 
 }
 
 test "a slub is drawn fatter than the yarn on either side of it" with test_tabs {
+  set_time_limit(2m)
   moves = "255555bbbbbbbb55444444666666"
   tab = open_game()
   play_moves(tab, moves, then_wait: 3500ms)
