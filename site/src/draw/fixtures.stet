@@ -1,7 +1,7 @@
 // Everything that the spindle can touch.
 import browser
 import ../rules/mill { Mill, Solid, Tuft, basket_depth, basket_width }
-import ../rules/vector { Vector, at, toward }
+import ../rules/vector { Vector, at }
 import ./camera { Camera }
 import ./pen { Pen, disc, glow, line, polygon, ring, scatter, stroke, trace }
 import ./wool

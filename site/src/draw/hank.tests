@@ -1,4 +1,4 @@
-import test_tabs { BrowserTab, css, wait }
+import test_tabs { BrowserTab, css }
 import ../playing { color_at, open_game, play_moves, reckless }
 import ../rules/mills { played }
 import ../rules/escapes { Escape }

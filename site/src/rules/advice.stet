@@ -1,7 +1,7 @@
 // One line of help, for wherever the spindle is and whatever has gone wrong.
 import ./descent { Descent }
 import ./mill { Mill }
-import ./spinner { high_spin, low_spin }
+import ./spinner { low_spin }
 
 pub fn advice_for(trip: Descent, place: Mill) -> Text {
   if trip.outcome() != :underway { return "" }
