@@ -84,6 +84,10 @@ pub fn Descent.step(edit self, place: Mill, controls: Controls, edit events: Lis
 
   claim if old @outcome() != :underway { identical(self, old self) }
 
+  // The yarn that was spun is the yarn that's trusted later, and only climbing takes any away.
+  claim yarn.is_same_yarn(old @yarn.stretches, @yarn.stretches)
+  claim if @yarn.stretches.size < old @yarn.stretches.size { @spinner.pace < 0.0 }
+
   if @outcome() != :underway { return }
   @ticks += 1
   if @spinner.work(edit @yarn, @possible_pace(controls.pace)) { events.push(:kinked) }

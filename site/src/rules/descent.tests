@@ -102,3 +102,17 @@ test "however it's played, the yarn never passes through anything" (moves: [Move
     }
   }
 }
+
+// The claims say that yarn only goes while the line is shortening. This ties that to the controls.
+test "a player who never climbs never loses a stretch" (moves: [Move; 8]) {
+  place = hall()
+  var trip = Descent(place), events = List<Event>()
+  for move in moves {
+    controls = Controls { push: F64(move.push), pace: F64(move.pace + 1) * fastest_pace / 3.0 }
+    for _ in 0..move.tenths * 25 {
+      before = trip.yarn.stretches.size
+      trip.step(place, controls, edit events)
+      expect trip.yarn.stretches.size >= before
+    }
+  }
+}

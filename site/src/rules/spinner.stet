@@ -52,6 +52,8 @@ pub fn Spinner.drag(edit self) { @slow_by(spin_lost_dragging * tick) }
 // Works the yarn for one tick, and returns whether that made a kink.
 pub fn Spinner.work(edit self, edit line: Yarn, wanted_pace: F64) -> Bool {
   claim line.collected == old line.collected and line.snap == old line.snap
+  claim yarn.is_same_yarn(old line.stretches, line.stretches)
+  claim if line.stretches.size < old line.stretches.size { @pace < 0.0 }
 
   @ms_since_draft += tick_ms
   @slow_by(@spin * share_lost_a_second * tick)

@@ -27,6 +27,23 @@ pub type Yarn {
     is_weakest(@stretches, snap.at) and snap.pull > @stretches[snap.at].strength()
   }
   claim @stretches.size >= leader_size
+  // Whatever is done to the yarn, it's still the yarn that the player spun.
+  claim every method { is_same_yarn(old @stretches, @stretches) }
+  // Broken yarn stays as it broke.
+  claim every method {
+    if old @snap is not none { @stretches == old @stretches and @snap == old @snap }
+  }
+
+// At most one stretch has come or gone, at the spindle's end. All the others keep their place,
+// their fleece and their color, and none has lost any twist or strength.
+pub spec fn is_same_yarn(before: [Stretch], after: [Stretch]) -> Bool {
+  before.size - 1 <= after.size <= before.size + 1 and every at in 0..min(before.size, after.size) {
+    after[at].fleece == before[at].fleece
+      and after[at].dye == before[at].dye
+      and after[at].twist >= before[at].twist
+      and after[at].strength() >= before[at].strength()
+  }
+}
 
 pub spec fn is_weakest(stretches: [Stretch], at: Int) -> Bool {
   0 <= at < stretches.size
@@ -93,7 +110,7 @@ pub fn Yarn.bear(edit self, pull: Int) {
 // A new tuft goes on top of the supply, so the yarn takes its color from here on.
 pub fn Yarn.gather(edit self, fleece: u16, dye: Dye) {
   claim @collected == old @collected + fleece
-  claim @stretches == old @stretches and @snap == old @snap
+  claim @stretches == old @stretches and @snap == old @snap and @dye == dye
 
   @unspun += fleece
   @collected += fleece
@@ -109,6 +126,14 @@ pub fn Yarn.draft(edit self, wanted: Fleece, twist: Twist) -> Bool {
   claim @stretches.size == old @stretches.size + (if result { 1 } else { 0 })
   claim @stretches[..old @stretches.size] == old @stretches
   claim @collected == old @collected and @snap == old @snap
+  claim if result {
+    @stretches.last() == Stretch { fleece: min(wanted, old @unspun), twist, dye: old @dye }
+  }
+
+  // Running out never makes a thin stretch.
+  claim if result and @stretches.last() is some(newest) and newest.is_thin() {
+    newest.fleece == wanted
+  }
 
   if @snap is not none or not @has_fleece() { return false }
   fleece = min(wanted, @unspun)
@@ -121,6 +146,12 @@ pub fn Yarn.draft(edit self, wanted: Fleece, twist: Twist) -> Bool {
 pub fn Yarn.unpick(edit self) -> Stretch? {
   claim (result is none) == (old @snap is not none or old @stretches.size == leader_size)
   claim @collected == old @collected and @snap == old @snap
+  claim if result is none { identical(self, old self) }
+
+  // The newest stretch alone goes, and all of its fleece comes back.
+  claim if result is some(newest) {
+    old @stretches == @stretches + [newest] and @unspun == old @unspun + newest.fleece
+  }
 
   if @snap is not none or @stretches.size == leader_size { return none }
   newest = try @stretches.pop()
@@ -132,6 +163,19 @@ pub fn Yarn.unpick(edit self) -> Stretch? {
 // made a kink.
 pub fn Yarn.wind_up(edit self, amount: Twist, limit: Twist) -> Bool {
   claim @unspun == old @unspun and @collected == old @collected and @snap == old @snap
+  claim @stretches.size == old @stretches.size
+
+  // Only new yarn near the spindle takes twist, and only as much as was offered.
+  claim every at, before in old @stretches {
+    if @stretches[at] != before {
+      at >= leader_size
+        and at >= @stretches.size - twist_reach
+        and @stretches[at].twist <= min(before.twist + amount, limit)
+    }
+  }
+
+  claim result
+    == any at, before in old @stretches { @stretches[at].is_kinked() and not before.is_kinked() }
 
   if @snap is not none { return false }
   at = @next_to_twist() else return false
