@@ -5,18 +5,13 @@ import ./draw/hank
 import ./game
 import ./rules/escapes { Escape }
 import ./rules/prizes { Rosette, rosettes_for }
-import ./rules/skein { Fault, Skein }
+import ./rules/skein { Skein }
+import ./rules/verdict { verdict_on }
 import ./words
 
 // The canvas has this many pixels for each unit of the picture.
 const sharpness = 2.0
 const winding_ms = 1100.0
-
-table lesson(fault: Fault) -> Str {
-  :thin      => "That stretch was hurried, and came out thin."
-  :loose     => "That stretch had too little twist. Brush the beams to keep the spin up."
-  :overswung => "The yarn was sound, but that was too much for it. Swing lower, and keep it taut."
-}
 
 pub view Summary() {
   live made = Skein(game.trip)
@@ -29,7 +24,7 @@ pub view Summary() {
       <Rosettes/>
     }
   </div>
-  <p id="verdict">{verdict(@made)}</p>
+  <p id="verdict">{verdict_on(game.trip)}</p>
   <figure>
     <canvas
       id="skein"
@@ -78,14 +73,6 @@ view Rosettes() {
       </li>
     }
   </ul>
-}
-
-fn verdict(made: Skein) -> Text {
-  line = game.trip.yarn
-  place = "{words.meters(line.length_before(made.weakest))} from the hook"
-  snap = line.snap
-    else return "The ring marks the weakest stretch, {place}. It holds {line.strength()} g."
-  "A pull of {snap.pull} g broke a stretch that held {line.strength()} g, {place}. {lesson(made.fault())}"
 }
 
 fn story(escape: Escape) -> Text {

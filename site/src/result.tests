@@ -13,6 +13,7 @@ test "a snap says where and why, and lists the escapes before it" {
   expect tab.texts(css("#verdict")) == [
     "A pull of 146 g broke a stretch that held 72 g, 3.4 m from the hook. That stretch was hurried, and came out thin.",
   ]
+  expect tab.texts(css("#pull b, #pull small")) == ["146 g", "Weakest holds 72 g"]
   expect tab.texts(css("#figures dd")) == ["0", "1", "3.3 m", "2", "374 of 1182"]
   expect tab.texts(css("#escapes span"))
     == ["Carding room: 68 g on 72 g", "Carding room: 72 g on 72 g"]

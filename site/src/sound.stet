@@ -30,7 +30,7 @@ pub fn react(event: Event, trip: Descent) {
     :kinked => tone(:square, 520.0, 0.06, 0.02, slide: 1.8)
     :escaped(_) => tone(:sine, 700.0, 0.45, 0.08, slide: 0.5)
     :landed => chime([scale[0], scale[2], scale[4], scale[5], scale[2] * 2.0])
-    :snapped(_) => {
+    :snapped => {
       tone(:square, 1900.0, 0.05, 0.1, slide: 0.3)
       tone(:sawtooth, 260.0, 0.6, 0.09, slide: 0.2)
     }

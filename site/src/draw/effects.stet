@@ -46,8 +46,8 @@ pub fn Effects.react(edit self, event: Event, trip: Descent) {
     :kinked => if @notes.is_empty() { @say(here, "Kink", "#ff9a5c") }
     :escaped(escape) => @say(here, "Narrow escape! {escape.pull} of {escape.strength} g", "#ffc9d2")
     :landed => for dye in Dye.all { @burst(here, wool.color_of(dye), 9) }
-    :snapped(snap) => {
-      broken = Wreck(trip, snap.at)
+    :snapped => {
+      broken = Wreck(trip)
       @burst(broken.frayed_end(), mark.color, 24)
       @wreck = broken
     }

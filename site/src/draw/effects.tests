@@ -5,7 +5,7 @@ test "after a snap the spindle falls to the floor, and the camera goes to the fr
   place = Mill(plans[0])
   trip = played(0, reckless)
   var extras = Effects(trip)
-  extras.react(:snapped(trip.yarn.snap else panic("it held")), trip)
+  extras.react(:snapped, trip)
   for _ in 0..40 { extras.advance(place, trip, 0.1) }
   broken = extras.wreck else panic("there's no wreck")
   expect broken.spindle.position.y > trip.spindle.position.y + 100.0

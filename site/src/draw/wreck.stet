@@ -18,7 +18,14 @@ data Piece { points: List<Vector>, stretches: List<Stretch> }
 
 pub type Wreck { upper: Piece, lower: Piece, pub readonly spindle: Spindle, seconds: F64 = 0.0 }
 
-pub fn Wreck.new(trip: Descent, broken: Size) -> Wreck {
+pub fn Wreck.new(trip: Descent) -> Wreck {
+  // The yarn parts at the foot of the stretch that snapped, and no stretch is lost.
+  claim if trip.yarn.snap is some(snap) {
+    result.upper.stretches == trip.yarn.stretches[..snap.at + 1]
+      and result.lower.stretches == trip.yarn.stretches[snap.at + 1..].reversed()
+  }
+
+  broken = trip.yarn.weakest()
   points = hanging.yarn_points(trip)
   stretches = trip.yarn.stretches
   Wreck {

@@ -5,7 +5,7 @@ import ./route { Route }
 import ./spindle { Spindle }
 import ./spinner { Spinner, tick }
 import ./vector { Vector, at }
-import ./yarn { Snap, Yarn }
+import ./yarn { Yarn }
 
 const push_grams = 11.0
 const tuft_reach = 52.0
@@ -22,13 +22,7 @@ const safe_climbing_pull = 60
 // `push` runs from -1 for left to 1 for right, and `pace` is how fast to let yarn out.
 pub data Controls { push: F64 = 0.0, pace: F64 = 0.0 }
 
-pub type Event =
-  | gathered(Tuft)
-  | brushed(Vector)
-  | kinked
-  | escaped(Escape)
-  | landed
-  | snapped(Snap)
+pub type Event = gathered(Tuft) | brushed(Vector) | kinked | escaped(Escape) | landed | snapped
 
 pub type Outcome = underway | landed | snapped
 
@@ -45,6 +39,9 @@ pub type Descent {
   pub readonly ticks: Size = 0,
   is_in_basket: Bool = false,
 }
+  // After a break, the gauge shows the pull that did it.
+  claim if @yarn.snap is some(snap) { snap.pull == @pull }
+  claim not (@is_in_basket and @yarn.snap is not none)
 
 pub fn Descent.new(place: Mill) -> Descent {
   claim result.all_fleece() == yarn.leader_fleece + place.plan.fleece + fleece_in(place.tufts)
@@ -88,6 +85,10 @@ pub fn Descent.step(edit self, place: Mill, controls: Controls, edit events: Lis
   claim yarn.is_same_yarn(old @yarn.stretches, @yarn.stretches)
   claim if @yarn.stretches.size < old @yarn.stretches.size { @spinner.pace < 0.0 }
 
+  // A break is reported once, as it happens.
+  claim events.count(it => it is :snapped) - (old events).count(it => it is :snapped)
+    == if old @outcome() == :underway and @outcome() == :snapped { 1 } else { 0 }
+
   if @outcome() != :underway { return }
   @ticks += 1
   if @spinner.work(edit @yarn, @possible_pace(controls.pace)) { events.push(:kinked) }
@@ -98,7 +99,7 @@ pub fn Descent.step(edit self, place: Mill, controls: Controls, edit events: Lis
 
   @pull = pull.round().to_int_clamped(0, 99_999)
   @yarn.bear(@pull)
-  if @yarn.snap is some(snap) { return events.push(:snapped(snap)) }
+  if @yarn.snap is not none { return events.push(:snapped) }
   @is_in_basket = place.is_in_basket(@spindle.position)
   if @is_in_basket { events.push(:landed) }
 

@@ -22,7 +22,10 @@ pub fn Skein.new(trip: Descent) -> Skein {
     tag.escape == trip.watch.escapes[i] and tag.at < result.stretches.size
   }
 
-  claim yarn.is_weakest(result.stretches, result.weakest)
+  // The ring is on the marked stretch, which is the one that snapped if any did.
+  claim yarn.is_marked(result.stretches, result.weakest)
+  claim result.is_broken == (trip.yarn.snap is not none)
+  claim if trip.yarn.snap is some(snap) { result.weakest == snap.at }
 
   last = trip.yarn.stretches.size - 1
   Skein {

@@ -22,9 +22,9 @@ pub type Yarn {
 }
   // Every unit of fleece collected is either unspun or in the yarn.
   claim @unspun >= 0 and @collected == @unspun + @stretches.sum(it => it.fleece)
-  // A break is at the weakest stretch, and came from a pull that was more than it could bear.
+  // A break is at the marked stretch, and came from a pull that was more than it could bear.
   claim if @snap is some(snap) {
-    is_weakest(@stretches, snap.at) and snap.pull > @stretches[snap.at].strength()
+    is_marked(@stretches, snap.at) and snap.pull > @stretches[snap.at].strength()
   }
   claim @stretches.size >= leader_size
   // Whatever is done to the yarn, it's still the yarn that the player spun.
@@ -48,6 +48,12 @@ pub spec fn is_same_yarn(before: [Stretch], after: [Stretch]) -> Bool {
 pub spec fn is_weakest(stretches: [Stretch], at: Int) -> Bool {
   0 <= at < stretches.size
     and every other in stretches { stretches[at].strength() <= other.strength() }
+}
+
+// Only one stretch can be the oldest of the weakest.
+pub spec fn is_marked(stretches: [Stretch], at: Int) -> Bool {
+  is_weakest(stretches, at)
+    and every earlier in 0..at { stretches[earlier].strength() > stretches[at].strength() }
 }
 
 pub fn Yarn.new(unspun: u16) -> Yarn {
@@ -75,10 +81,8 @@ pub fn Yarn.length_before(self, at: Size) -> Int { @stretches[..at].sum(it => it
 // The position of the stretch to mark. They all bear the same pull, so the weakest is the nearest
 // to breaking. Of several that are equally weak, it's the oldest.
 pub fn Yarn.weakest(self) -> Size {
-  claim is_weakest(@stretches, result)
-  claim every earlier in 0..result {
-    @stretches[earlier].strength() > @stretches[result].strength()
-  }
+  claim is_marked(@stretches, result)
+  claim if @snap is some(snap) { result == snap.at }
 
   var found = 0
   for at, candidate in @stretches {
@@ -89,7 +93,11 @@ pub fn Yarn.weakest(self) -> Size {
 }
 
 // The greatest pull that the whole yarn can bear, in grams.
-pub fn Yarn.strength(self) -> Int { @stretches[@weakest()].strength() }
+pub fn Yarn.strength(self) -> Int {
+  claim @stretches.map(it => it.strength()).min() == result
+
+  @stretches[@weakest()].strength()
+}
 
 // Puts a pull on the yarn, which is the only way to break it.
 pub fn Yarn.bear(edit self, pull: Int) {

@@ -64,3 +64,8 @@ test "broken yarn stays as it broke" {
   made.bear(300)
   expect made == broken
 }
+
+test "a kink counts as three centimeters of the way from the hook" {
+  made = yarn_of([10, 10, 10], twist: 150)
+  expect [0, 12, 14].map(at => made.length_before(at)) == [0, 120, 126]
+}
