@@ -35,3 +35,12 @@ test "a clean landing has no flaws to list, and still marks its weakest stretch"
   expect tab.texts(css("#figures dd")) == ["0", "0", "0.0 m", "0", "1206 of 1882"]
   expect tab.count(css("#escapes")) == 0
 }
+
+test "a landing at the height of a close call lists it, with the pull that's left on the gauge" {
+  set_time_limit(2m)
+  tab = open_game()
+  play_moves(tab, "222222222313333311111331112aaaab33333ccc1111")
+  expect tab.is_visible("Safe in the basket") and tab.texts(css("#pull b")) == ["85 g"]
+  expect tab.texts(css("#escapes span"))
+    == ["Packing floor: 83 g on 90 g", "Packing floor: 85 g on 90 g"]
+}

@@ -42,6 +42,9 @@ pub type Descent {
   // After a break, the gauge shows the pull that did it.
   claim if @yarn.snap is some(snap) { snap.pull == @pull }
   claim not (@is_in_basket and @yarn.snap is not none)
+  // An escape's stretch is still in the yarn, unless the escape says that it was unpicked.
+  claim every escape in @watch.escapes { escape.is_unpicked or escape.at < @yarn.stretches.size }
+  claim if @watch.close_call is some(call) { call.is_unpicked or call.at < @yarn.stretches.size }
 
 pub fn Descent.new(place: Mill) -> Descent {
   claim result.all_fleece() == yarn.leader_fleece + place.plan.fleece + fleece_in(place.tufts)
@@ -89,6 +92,21 @@ pub fn Descent.step(edit self, place: Mill, controls: Controls, edit events: Lis
   claim events.count(it => it is :snapped) - (old events).count(it => it is :snapped)
     == if old @outcome() == :underway and @outcome() == :snapped { 1 } else { 0 }
 
+  // No narrow escape is missed. A close call begins with any narrow pull that the yarn survives,
+  // and it's only over once it has been added to the escapes, which a landing does at once.
+  claim escapes.keeps_escapes(old @watch.escapes, @watch.escapes)
+  claim if old @outcome() == :underway and @outcome() != :snapped {
+    if old @watch.close_call is not none or escapes.is_narrow(@pull, @yarn.strength()) {
+      @watch.escapes.size > old @watch.escapes.size
+        or (@watch.close_call is not none and @outcome() == :underway)
+    }
+  }
+
+  // A new close call has the marked stretch, and the pull on the gauge.
+  claim if old @watch.close_call is none and @watch.close_call is some(call) {
+    call.at == @yarn.weakest() and call.strength == @yarn.strength() and call.pull == @pull
+  }
+
   if @outcome() != :underway { return }
   @ticks += 1
   if @spinner.work(edit @yarn, @possible_pace(controls.pace)) { events.push(:kinked) }
@@ -96,6 +114,7 @@ pub fn Descent.step(edit self, place: Mill, controls: Controls, edit events: Lis
   pull = @spindle.pull(@route, @line_length(), @spinner.pace)
   @swing(place, pull, controls.push, edit events)
   @gather(edit events)
+  prove events.count(it => it is :snapped) == (old events).count(it => it is :snapped)
 
   @pull = pull.round().to_int_clamped(0, 99_999)
   @yarn.bear(@pull)
@@ -103,11 +122,12 @@ pub fn Descent.step(edit self, place: Mill, controls: Controls, edit events: Lis
   @is_in_basket = place.is_in_basket(@spindle.position)
   if @is_in_basket { events.push(:landed) }
 
-  // Landing takes the weight off the yarn, which ends any close call.
-  felt = if @is_in_basket { 0 } else { @pull }
   room = place.room_at(@spindle.position.y)
-  moment = Escape { at: @yarn.weakest(), pull: felt, strength: @yarn.strength(), room }
+  moment = Escape { at: @yarn.weakest(), pull: @pull, strength: @yarn.strength(), room }
   if @watch.note(moment) is some(escape) { events.push(:escaped(escape)) }
+
+  // Landing takes the weight off the yarn, which ends any close call.
+  if @is_in_basket and @watch.end_close_call() is some(escape) { events.push(:escaped(escape)) }
 }
 
 fn Descent.possible_pace(self, wanted: F64) -> F64 {

@@ -116,3 +116,28 @@ test "a player who never climbs never loses a stretch" (moves: [Move; 8]) {
     }
   }
 }
+
+// Braking takes the pull on the thinnest yarn, which holds 72 g, past 62 g. The later that starts,
+// the sooner the basket cuts it short.
+test "a close call that ends in the basket counts, even if it only began on landing" {
+  place = hall(basket: 400.0)
+  var close_for = Set<Int>()
+  for hurry_ms in 2300..2560 by 4 {
+    var trip = Descent(place), events = List<Event>(), close_pulls = List<Int>()
+    trip.hold(place, fastest_pace, hurry_ms)
+    for _ in 0..100 {
+      if trip.outcome() != :underway { break }
+      trip.step(place, Controls {}, edit events)
+      if trip.pull >= 62 { close_pulls.push(trip.pull) }
+    }
+
+    if trip.outcome() != :landed { continue }
+    close_for.add(close_pulls.size)
+    expect trip.watch.escapes.map(it => (it.pull, it.strength))
+      == if close_pulls.max() is some(worst) { [(worst, 72)] } else { [] }
+    expect events.count(it => it is :escaped(_)) == trip.watch.escapes.size
+  }
+
+  // Some landings had no close call, one had a single tick of it, and the rest had longer ones.
+  expect close_for.has(0) and close_for.has(1) and close_for.size > 20
+}

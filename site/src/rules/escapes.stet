@@ -12,13 +12,31 @@ fn Escape.spare(self) -> Int { @strength - @pull }
 pub type Watch {
   pub readonly escapes: List<Escape> = [],
   // The worst moment so far of a close call that isn't over.
-  close_call: Escape? = none,
+  pub readonly close_call: Escape? = none,
+}
+  // Nothing is called a narrow escape that wasn't one.
+  claim every escape in @escapes { is_narrow(escape.pull, escape.strength) }
+  claim if @close_call is some(call) { is_narrow(call.pull, call.strength) }
+  claim every method { keeps_escapes(old @escapes, @escapes) }
+
+pub spec fn is_narrow(pull: Int, strength: Int) -> Bool { pull * 100 >= strength * 85 }
+
+// No escape is lost or rewritten, though its stretch may have been unpicked since.
+pub spec fn keeps_escapes(before: [Escape], after: [Escape]) -> Bool {
+  before.size <= after.size and every i, escape in before {
+    after[i] == escape or after[i] == Escape { ..escape, is_unpicked: true }
+  }
 }
 
 pub fn Watch.new() -> Watch { Watch {} }
 
 // The yarn now has this many stretches, so any after those have been unpicked.
 pub fn Watch.note_size(edit self, stretches: Size) {
+  claim @escapes.size == old @escapes.size
+  claim every i, before in old @escapes {
+    @escapes[i].is_unpicked == (before.is_unpicked or before.at >= stretches)
+  }
+
   for edit escape in @escapes {
     if escape.at >= stretches { escape.is_unpicked = true }
   }
@@ -28,16 +46,28 @@ pub fn Watch.note_size(edit self, stretches: Size) {
 
 // Takes the state of the yarn at one moment, and returns an escape if one has just ended.
 pub fn Watch.note(edit self, moment: Escape) -> Escape? {
-  worst = @close_call else {
-    if moment.reaches(narrow_percent) { @close_call = moment }
-    return none
+  proved require moment.strength > 0
+  spec has_eased = moment.pull * 100 < moment.strength * 70
+  claim result == if has_eased { old @close_call } else { none }
+  claim @escapes == if result is some(escape) { old @escapes + [escape] } else { old @escapes }
+  claim (@close_call is none)
+    == (has_eased or (old @close_call is none and not is_narrow(moment.pull, moment.strength)))
+
+  // Of a close call's narrow moments, it keeps the one with the least to spare.
+  claim if @close_call is some(worst) {
+    (worst == moment or old @close_call == worst)
+      and (if is_narrow(moment.pull, moment.strength) { worst.spare() <= moment.spare() })
+      and (if old @close_call is some(before) { worst.spare() <= before.spare() })
   }
 
-  if moment.reaches(eased_percent) {
-    if moment.spare() < worst.spare() { @close_call = moment }
-    return none
-  }
+  if not moment.reaches(eased_percent) { return @end_close_call() }
+  is_worst = if @close_call is some(worst) { moment.spare() < worst.spare() } else { true }
+  if moment.reaches(narrow_percent) and is_worst { @close_call = moment }
+  none
+}
 
-  @escapes.push(worst)
+// Returns the escape, if there was a close call.
+pub fn Watch.end_close_call(edit self) -> Escape? {
+  @escapes.push(try @close_call)
   @close_call.take()
 }

@@ -22,6 +22,9 @@ pub fn Skein.new(trip: Descent) -> Skein {
     tag.escape == trip.watch.escapes[i] and tag.at < result.stretches.size
   }
 
+  // A tag is on the stretch that nearly went, as long as that's still in the yarn.
+  claim every tag in result.tags { tag.escape.is_unpicked or tag.at == tag.escape.at }
+
   // The ring is on the marked stretch, which is the one that snapped if any did.
   claim yarn.is_marked(result.stretches, result.weakest)
   claim result.is_broken == (trip.yarn.snap is not none)
