@@ -55,3 +55,15 @@ test "on a phone, either way up, the panels and buttons are on the screen and ap
     expect not boxes[..i].any(other => other.overlaps(box))
   }
 }
+
+test "Climb wins over Hurry and Let out, and Hurry wins over Let out" {
+  tab = open_game()
+  for key in ["up", "space", "down"] { tab.key_down(key) }
+  wait(1s)
+  expect tab.texts(css("#length")) == ["1.2 m"]
+  tab.key_up("up")
+  wait(1s)
+
+  // A steady pace would have made a meter.
+  expect tab.texts(css("#length")) == ["2.5 m"]
+}

@@ -131,6 +131,14 @@ pub fn Descent.step(edit self, place: Mill, controls: Controls, edit events: Lis
 }
 
 fn Descent.possible_pace(self, wanted: F64) -> F64 {
+  // Climb is held back exactly when the pull is over 60 g, and 76% of the strength or more.
+  claim if wanted < 0.0 {
+    result == if @pull > 60 and @pull * 100 >= @yarn.strength() * 76 { 0.0 } else { wanted }
+  }
+
+  // No strain ever stops the player from letting out yarn, which is how to ease it.
+  claim if wanted > 0.0 and @line_length() - @route.length() <= 6.0 { result == wanted }
+
   if wanted > 0.0 and @line_length() - @route.length() > most_slack { return 0.0 }
   is_strained = @pull > safe_climbing_pull and @strain_percent() > climbing_limit_percent
   if wanted < 0.0 and is_strained { return 0.0 }
