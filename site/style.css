@@ -8,6 +8,8 @@
   --wool: #f6ecd6;
   --faint: #c3b4c6;
   --mark: #ff4d6d;
+  /* With its inset, a panel has to fit in the margin that stage.stet leaves. */
+  --panel-width: min(184px, 30vw - 16px);
   --menu-width: min(400px, 50vw);
   --demo-height: 34dvh;
 }
@@ -16,14 +18,14 @@
 main { position: fixed; inset: 0; overflow: hidden; background: var(--ink); color: var(--wool) }
 #stage { position: absolute; inset: 0; width: 100%; height: 100%; max-width: none }
 
-.panel { position: absolute; top: 12px; width: 184px; padding: 14px; border-radius: 14px; background: #1a1322d9 }
+.panel { position: absolute; top: 12px; width: var(--panel-width); padding: 14px; border-radius: 14px; background: #1a1322d9 }
 .panel.left { left: 12px }
 .panel.right { right: 12px }
 
 .tools { display: flex; justify-content: space-between; margin: 8px -6px -6px }
 .tools button { color: var(--faint); background: none }
 
-.advice { position: absolute; inset: auto 210px 12px; margin: 0; text-align: center; pointer-events: none }
+.advice { position: absolute; inset: auto calc(var(--panel-width) + 26px) 12px; margin: 0; text-align: center; pointer-events: none }
 .advice span { display: inline-block; padding: 7px 16px; border-radius: 16px; line-height: 1.3; background: #1a1322e0 }
 
 @media (max-height: 480px), (max-width: 700px) { .advice { font-size: 0.8rem } }
@@ -37,6 +39,11 @@ main { position: fixed; inset: 0; overflow: hidden; background: var(--ink); colo
   .panel.right { grid-area: right; display: flex; justify-content: space-between; align-items: center; padding-block: 2px 0 }
   .tools { margin: 0 -8px 0 0 }
   .advice { position: static; grid-area: stage; align-self: end; padding: 8px }
+}
+
+/* The smallest phones have no room for three tools of the usual width. */
+@media (max-width: 359px) {
+  .tools button { width: 34px; min-width: 0; padding-inline: 0 }
 }
 
 /* The demo plays beside the menu, or above it on a phone. */

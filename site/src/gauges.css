@@ -34,6 +34,8 @@ dd { margin: 0; font-weight: 600; white-space: nowrap }
   small { font-size: 0.68rem }
 }
 
+@media (max-width: 359px) { .progress > div { min-width: 49px } }
+
 @media (max-height: 480px) {
   .gauges { gap: 7px }
   .progress { gap: 0 }

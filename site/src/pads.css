@@ -1,4 +1,4 @@
-.swing, .pace { position: absolute; bottom: 12px; width: 184px; display: grid; grid-template-columns: 1fr 1fr; gap: 6px }
+.swing, .pace { position: absolute; bottom: 12px; width: var(--panel-width); display: grid; grid-template-columns: 1fr 1fr; gap: 6px }
 .swing { left: 12px }
 .pace { right: 12px }
 .pace button:last-child { grid-column: 1 / -1 }

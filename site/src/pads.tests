@@ -47,7 +47,7 @@ test "a control stays held until both of its keys are let go" {
 }
 
 test "on a phone, either way up, the panels and buttons are on the screen and apart" {
-  (width, height) = each((360, 640), (740, 360))
+  (width, height) = each((360, 640), (740, 360), (320, 568), (568, 320))
   tab = open_on_phone(width, height)
   boxes = tab.bounding_boxes(css(".gauges, .progress, .tools button, .pads button"))
   for i, box in boxes {

@@ -7,17 +7,18 @@ import ./rules/spinner { steady_pace }
 pub const reckless = "bbbbbbbb55444444666666"
 
 // Every frame has to be drawn, so these tests use few of them, in a small window.
-pub fn open_menu() -> BrowserTab {
+pub fn open_menu(width: Int = 800, height: Int = 500) -> BrowserTab {
   tab = open_blank_tab()
-  tab.resize(800, 500)
+  tab.resize(width, height)
   tab.set_frame_rate(25)
   tab.visit("/")
   tab
 }
 
-pub fn open_game() -> BrowserTab {
-  tab = open_menu()
-  tab.click("Play Lark Mill")
+pub fn open_game(mill: Str = "Lark Mill", width: Int = 800, height: Int = 500) -> BrowserTab {
+  tab = open_menu(width: width, height: height)
+  tab.click(mill)
+  tab.click("Play {mill}")
   wait(200ms)
   tab
 }

@@ -1,5 +1,6 @@
 // The canvas that fills the window.
 import browser
+import page
 import ./draw/camera { Camera }
 import ./draw/scene
 import ./game
@@ -12,12 +13,21 @@ fn animate(canvas: HTMLCanvasElement) {
   pen = canvas.get_context("2d") else return
   loop {
     _ = await Window.next_frame()
+
+    // This frame's advice has to be on the page before it can be measured.
+    await next_draw()
     (width, height) = (canvas.client_width, canvas.client_height)
     ratio = min(window.device_pixel_ratio, 2.0)
     fit(canvas, F64(width) * ratio, F64(height) * ratio)
     pen.set_transform(ratio, 0, 0, ratio, 0, 0)
 
-    var lens = Camera { width: F64(width), height: F64(height), margin: margin(F64(width)) }
+    var lens = Camera {
+      width: F64(width),
+      height: F64(height),
+      margin: margin(F64(width)),
+      foot: foot(),
+    }
+
     lens.look_at(game.extras.focus, game.place.depth())
     scene.draw(pen, game.place, game.trip, game.extras, lens)
   }
@@ -28,6 +38,13 @@ fn animate(canvas: HTMLCanvasElement) {
 fn margin(width: F64) -> F64 {
   if game.phase == :menu { return width * 0.1 }
   if Window.matches_media("(max-aspect-ratio: 39/25)") { 0.0 } else { min(200.0, width * 0.3) }
+}
+
+// How far up the canvas the advice reaches, which depends on how many lines it takes.
+fn foot() -> F64 {
+  advice = page.rect(".advice span") else return 0.0
+  canvas = page.rect("#stage") else return 0.0
+  canvas.y + canvas.height - advice.y
 }
 
 // Setting a canvas's size wipes it, so that's only done when the size has changed.

@@ -6,9 +6,22 @@ import ../rules/vector { Vector, at }
 const least_width = mill.width + 44.0
 const least_height = 780.0
 
+// This many pixels of ground have room for three lines of advice, and for the mark above them.
+const least_ground = 90.0
+
 // The sizes are in CSS pixels, and `focus` is the point of the mill that's in the middle. The mill
-// keeps out of the margin on either side.
-pub data Camera { width: F64, height: F64, focus: Vector = Vector {}, margin: F64 = 0.0 }
+// keeps out of the margin on either side. It does go under the page's advice, which covers `foot`
+// pixels at the bottom.
+pub data Camera {
+  width: F64,
+  height: F64,
+  focus: Vector = Vector {},
+  margin: F64 = 0.0,
+  foot: F64 = 0.0,
+}
+
+// The lowest height on the screen that nothing covers.
+pub fn Camera.clear_height(self) -> F64 { @height - @foot }
 
 pub fn Camera.scale(self) -> F64 {
   max(0.01, min((@width - 2.0 * @margin) / least_width, @height / least_height))
@@ -29,7 +42,8 @@ pub fn Camera.sees(self, top: F64, bottom: F64) -> Bool {
 // Looks at this height, or as near as it can without showing much empty sky or ground.
 pub fn Camera.look_at(edit self, y: F64, depth: F64) {
   half = @height / (2.0 * @scale())
-  @focus = at(mill.width / 2.0, min(max(y, half - 240.0), depth + 120.0 - half))
+  ground = max(120.0, least_ground / @scale())
+  @focus = at(mill.width / 2.0, min(max(y, half - 240.0), depth + ground - half))
 }
 
 // The heights on the screen that are a whole number of `spacing` below `top`, as far as `bottom`.

@@ -11,13 +11,21 @@ import ./pen { Pen, disc, glow, line, polygon, ring }
 pub const color = "#ff4d6d"
 const edge_margin = 20.0
 
-// Where the mark goes on the screen. If its stretch is out of sight, it waits at the nearest edge.
+// The ring's outer edge is just inside this.
+const mark_radius = 13.0
+
+// Where the mark goes on the screen. If its stretch is out of sight, or under the advice, it waits
+// at the nearest edge of what can be seen.
 data Placement { position: Vector, centimeters_above: F64 }
 
 fn placement(stretch: Vector, lens: Camera) -> Placement {
   exact = lens.to_screen(stretch)
-  y = max(edge_margin, min(exact.y, lens.height - edge_margin))
-  Placement { position: at(exact.x, y), centimeters_above: (y - exact.y) / lens.scale() }
+
+  // Slack or broken yarn can stray into a wall.
+  side = lens.margin + mark_radius
+  x = max(side, min(exact.x, lens.width - side))
+  y = max(edge_margin, min(exact.y, lens.clear_height() - edge_margin))
+  Placement { position: at(x, y), centimeters_above: (y - exact.y) / lens.scale() }
 }
 
 fn caption(trip: Descent, spot: Placement) -> Text {
@@ -71,17 +79,22 @@ fn tag_center(beside: Vector, half: F64, lens: Camera) -> Vector {
 
   at(
     max(least, min(beside.x, most)),
-    beside.y + (if beside.y < lens.height - 50.0 { 27.0 } else { -27.0 }),
+    beside.y + (if beside.y < lens.clear_height() - 50.0 { 27.0 } else { -27.0 }),
   )
+}
+
+// Half the width of a tag's words, which are squeezed if they wouldn't fit between the panels.
+fn half_of_tag(text_width: F64, lens: Camera) -> F64 {
+  max(1.0, min(text_width / 2.0, lens.width / 2.0 - lens.margin - 12.0))
 }
 
 fn draw_tag(pen: Pen, text: Str, beside: Vector, lens: Camera, is_urgent: Bool) {
   pen.font = "600 12px system-ui, sans-serif"
-  half = pen.measure_text(text).width / 2.0
+  half = half_of_tag(pen.measure_text(text).width, lens)
   center = tag_center(beside, half, lens)
   backing = if is_urgent { color } else { "rgb(26 16 32 / 0.8)" }
   line(pen, center - at(half, 0.0), center + at(half, 0.0), 21.0, backing)
   pen.text_align = :center
   pen.fill_style = if is_urgent { "#1a1020" } else { "#ffc9d2" }
-  pen.fill_text(text, center.x, center.y + 4.0)
+  pen.fill_text(text, center.x, center.y + 4.0, max_width: 2.0 * half)
 }

@@ -1,6 +1,10 @@
-import test_tabs { wait }
-import ../playing { color_at, hold, open_game }
-import ../rules/mills { played }
+import test_tabs { BoundingBox, BrowserTab, css, wait }
+import ../playing { color_at, hold, open_game, play_moves }
+import ../rules/descent { Event }
+import ../rules/mill { Mill }
+import ../rules/mills { plans, played }
+import ../rules/recording
+import ./effects { Effects }
 import ./hanging
 
 type Pixels = Int where 100 <= it <= 4000
@@ -46,4 +50,133 @@ test "the canvas always has the mark, which moves to a weaker stretch and waits 
   wait(1s)
   expect color_at(tab, "#stage", 390.0, 135.0) != color
   expect color_at(tab, "#stage", 392.0, 18.0) == color
+}
+
+type Percent = Int where 0 <= it <= 100
+
+test "the mark and its tag keep clear of each other, the panels and the advice" (
+  x: i16,
+  y: i16,
+  text_width: u8,
+  foot: Percent,
+) {
+  (width, height, margin) = each((320.0, 370.0, 0.0), (568.0, 320.0, 170.4), (1280.0, 800.0, 200.0))
+  lens = Camera { width, height, margin, foot: F64(foot), focus: at(400.0, 0.0) }
+  spot = placement(at(F64(x), F64(y)), lens).position
+  half = half_of_tag(F64(text_width), lens)
+  center = tag_center(spot, half, lens)
+  (left, right) = (center - at(half, 0.0), center + at(half, 0.0))
+  for (point, radius) in [(spot, 12.75), (left, 10.5), (right, 10.5)] {
+    expect margin + radius <= point.x <= width - margin - radius
+    expect radius <= point.y <= height - F64(foot) - radius
+  }
+
+  expect (spot - spot.nearest_on(left, right)).length() > 12.75 + 10.5
+}
+
+// The game as the page should have it, frame by frame.
+data Replay { place: Mill, trip: Descent, extras: Effects }
+
+fn Replay.new(number: Size) -> Replay {
+  place = Mill(plans[number])
+  trip = Descent(place)
+  Replay { place, trip, extras: Effects(trip) }
+}
+
+// The tests run at 25 frames a second, so a frame has 10 ticks, and a beat has 6 frames.
+fn Replay.play(edit self, moves: Str, frames: Int) {
+  for _ in 0..frames {
+    @extras.advance(@place, @trip, 0.04)
+    for _ in 0..10 {
+      var events = List<Event>()
+      @trip.step(@place, recording.controls_at(moves, @trip.ticks), edit events)
+      for event in events { @extras.react(event, @trip) }
+    }
+  }
+}
+
+// Where the weakest stretch is on the page's canvas, if the mill has this much room on either side.
+fn Replay.stretch_on(self, tab: BrowserTab, margin: F64) -> Vector {
+  stage = tab.bounding_box(css("#stage"))
+  var lens = Camera { width: stage.width.round(), height: stage.height.round(), margin }
+  lens.look_at(@extras.focus, @place.depth())
+  lens.to_screen(@extras.wreck?.frayed_end() else marked_point(@trip, hanging.yarn_points(@trip)))
+}
+
+// What the page lays over the canvas, in the canvas's own pixels.
+fn overlays(
+  tab: BrowserTab,
+  selector: Str = ".panel, .advice span, .pads button",
+) -> List<BoundingBox> {
+  stage = tab.bounding_box(css("#stage"))
+  tab.bounding_boxes(css(selector))
+    .map(it => BoundingBox { ..it, x: it.x - stage.x, y: it.y - stage.y })
+}
+
+// Whether the mark's color is this far from a point, on each side of it.
+fn is_red_round(tab: BrowserTab, center: Vector, radius: F64) -> Bool {
+  [at(radius, 0.0), at(-radius, 0.0), at(0.0, radius), at(0.0, -radius)].all(
+    it => color_at(tab, "#stage", center.x + it.x, center.y + it.y) == color
+  )
+}
+
+fn is_uncovered(tab: BrowserTab, center: Vector) -> Bool {
+  ring = BoundingBox { x: center.x - 12.75, y: center.y - 12.75, width: 25.5, height: 25.5 }
+  not overlays(tab).any(it => it.overlaps(ring))
+}
+
+// How many pixels of a row have the pale pink of the tag's words.
+fn lettering_in(tab: BrowserTab, y: F64, from: F64, to: F64) -> Int {
+  List.filled_by((to - from).to_int_clamped(0, 999) / 2, i => from + 2.0 * F64(i)).count(x => {
+    pixel = tab.color_at(css("#stage"), x, y)
+    pixel.r > 200 and pixel.r - 40 > pixel.g > 150 and pixel.b > pixel.g
+  })
+}
+
+test "the advice covers neither the mark nor its tag, when the stretch is on the lowest floor"
+    with test_tabs {
+  set_time_limit(2m)
+  moves = "222222222313333311111331112222233331773222222255555355"
+  tab = open_game(width: 320, height: 568)
+  play_moves(tab, moves, then_wait: 0s)
+  tab.press("p")
+  var replay = Replay(0)
+  replay.play(moves, moves.size * 6)
+
+  // In the last window the advice is so tall that it hides the stretch, and the mark waits above
+  // it.
+  for (width, height, margin, is_hidden) in [
+    (320, 568, 0.0, false), (740, 360, 200.0, false), (568, 320, 170.4, false),
+    (440, 280, 132.0, true),
+  ] {
+    tab.resize(width, height)
+    wait(80ms)
+    stretch = replay.stretch_on(tab, margin)
+    advice = overlays(tab, selector: ".advice span")[0]
+    expect is_hidden == (stretch.y + 12.75 > advice.y)
+    spot = if is_hidden { at(stretch.x, advice.y - 20.0) } else { stretch }
+    expect is_red_round(tab, spot, 9.5) and is_uncovered(tab, spot)
+
+    // The tag is beside the mark or over it.
+    expect [spot.y, spot.y - 27.0].sum(y => lettering_in(tab, y, margin, F64(width) - margin)) > 10
+  }
+}
+
+test "in a window of any shape, the panels and buttons keep off the mill" with test_tabs {
+  tab = open_game()
+  for (width, height, margin) in [
+    (320, 568, 0.0), (768, 1024, 0.0), (780, 500, 0.0), (781, 500, 200.0), (568, 320, 170.4),
+    (640, 360, 192.0), (1920, 1080, 200.0),
+  ] {
+    tab.resize(width, height)
+    stage = tab.bounding_box(css("#stage"))
+    mill = BoundingBox {
+      x: margin,
+      y: 0.0,
+      width: stage.width - 2.0 * margin,
+      height: stage.height,
+    }
+
+    expect not overlays(tab, selector: ".panel, .pads button").any(it => it.overlaps(mill))
+  }
 }
