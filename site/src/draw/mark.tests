@@ -1,3 +1,4 @@
+import random
 import test_tabs { BoundingBox, BrowserTab, css, wait }
 import ../playing { color_at, hold, open_game, play_moves }
 import ../rules/descent { Event }
@@ -6,6 +7,7 @@ import ../rules/mills { plans, played }
 import ../rules/recording
 import ./effects { Effects }
 import ./hanging
+import ./wreck { Wreck }
 
 type Pixels = Int where 100 <= it <= 4000
 
@@ -178,5 +180,106 @@ test "in a window of any shape, the panels and buttons keep off the mill" with t
     }
 
     expect not overlays(tab, selector: ".panel, .pads button").any(it => it.overlaps(mill))
+  }
+}
+
+// How far the middle of the oldest of the weakest stretches is along the line, worked out afresh.
+fn distance_to_weakest(trip: Descent) -> F64 {
+  stretches = trip.yarn.stretches
+  least = stretches.map(it => it.strength()).min()
+  var from = 0.0
+  for it in stretches {
+    to = from + (if it.twist >= 150 { 3.0 } else { 10.0 })
+    if it.strength() == least {
+      return (min(from, trip.line_length()) + min(to, trip.line_length())) / 2.0
+    }
+
+    from = to
+  }
+
+  panic("no stretch is the weakest")
+}
+
+fn slack_in(trip: Descent) -> F64 { trip.line_length() - trip.route.length() }
+fn held_by_pegs(trip: Descent) -> F64 { trip.route.length() - trip.route.free_length() }
+
+test "however the yarn lies, the marked point is as far along it as its weakest stretch" (
+  seed: u16,
+) {
+  var rng = random.new(seed)
+  number = rng.below(plans.size)
+  var moves: Text = recording.demos[number][..rng.below(30)]
+  for _ in 0..4 {
+    moves.add(["1", "3", "4", "5", "6", "8", "a", "c"][rng.below(8)].repeat(rng.between(1, 7)))
+  }
+
+  var replay = Replay(number)
+  for _ in 0..moves.size {
+    replay.play(moves, 6)
+    trip = replay.trip
+    points = hanging.yarn_points(trip)
+    expect (points[0] - replay.place.hook()).length() < 0.01
+    expect (points[points.size - 1] - trip.spindle.position).length() < 0.01
+
+    // A stretch is drawn straight, so its middle cuts a little inside a peg's curve.
+    point = marked_point(trip, points)
+    distance = distance_to_weakest(trip)
+    if slack_in(trip) <= 0.0 {
+      along = distance / trip.line_length() * trip.route.length()
+      expect (point - trip.route.point_at(along)).length() < 2.0
+    } else if distance + 5.0 <= held_by_pegs(trip) {
+      expect (point - trip.route.point_at(distance)).length() < 2.0
+    } else {
+      // Slack yarn bellies out sideways, and is shared evenly between the pivot and the spindle.
+      share = (distance - held_by_pegs(trip)) / (trip.line_length() - held_by_pegs(trip))
+      ahead = (point - trip.route.pivot()).dot(trip.route.direction())
+      expect ahead.is_near(share * trip.route.free_length(), 3.0)
+    }
+
+    // A break moves the mark only from the middle of its stretch to the foot.
+    if trip.outcome() == :snapped {
+      expect (Wreck(trip).frayed_end() - point).length() < 8.0
+      return
+    }
+  }
+}
+
+table Lie | mill: Size | moves: Str {
+  wrapped | 1          | "222222211133331111bb"
+  slack   | 4          | "555aaaaaabbbb666666"
+  kinked  | 1          | "222224444442b11111"
+  snapped | 2          | "333aaaaaaccc"
+}
+
+fn Lie.describes(self, trip: Descent) -> Bool {
+  match self {
+    :wrapped => trip.route.pegs_caught() >= 2 and distance_to_weakest(trip) > held_by_pegs(trip)
+    :slack => slack_in(trip) > 50.0 and distance_to_weakest(trip) > held_by_pegs(trip)
+    :kinked => trip.yarn.stretches[..trip.yarn.weakest()].count(it => it.is_kinked()) >= 3
+    :snapped => trip.outcome() == :snapped
+  }
+}
+
+test "the ring is on its stretch and uncovered, on wrapped, slack, kinked or snapped yarn"
+    with test_tabs {
+  set_time_limit(3m)
+  lie = each(Lie.all)
+  tab = open_game(mill: plans[lie.mill].name)
+  play_moves(tab, lie.moves, then_wait: 0s)
+
+  // Pausing holds the yarn still. A wreck can't be paused, so it goes on settling frame by frame.
+  tab.press("p")
+  var replay = Replay(lie.mill)
+  replay.play(lie.moves, lie.moves.size * 6)
+  expect lie.describes(replay.trip)
+  for (width, height, ratio, margin) in [
+    (320, 568, 1.0, 0.0), (390, 844, 3.0, 0.0), (568, 320, 2.0, 170.4), (1280, 800, 1.0, 200.0),
+  ] {
+    tab.resize(width, height, pixel_ratio: ratio)
+    wait(40ms)
+    if lie == :snapped { replay.play(lie.moves, 1) }
+    spot = replay.stretch_on(tab, margin)
+    expect is_red_round(tab, spot, 9.8) and not is_red_round(tab, spot, 6.0)
+    expect is_uncovered(tab, spot)
   }
 }
