@@ -1,7 +1,7 @@
 // The skein that a descent made, with its figures.
 import browser
 import icons { Icon }
-import ./draw/hank
+import ./draw/hank { Hank }
 import ./game
 import ./rules/escapes { Escape }
 import ./rules/prizes { Rosette, rosettes_for }
@@ -81,21 +81,22 @@ fn story(escape: Escape) -> Text {
 }
 
 fn wind_on(canvas: HTMLCanvasElement) {
-  if Window.matches_media("(prefers-reduced-motion: reduce)") { return paint(canvas, 1.0) }
-  paint(canvas, 0.0)
+  laid = Hank(Skein(game.trip))
+  if Window.matches_media("(prefers-reduced-motion: reduce)") { return paint(canvas, laid, 1.0) }
+  paint(canvas, laid, 0.0)
   start = await Window.next_frame()
   var wound = 0.0
   while wound < 1.0 {
     wound = min(1.0, (await Window.next_frame() - start) / winding_ms)
-    paint(canvas, wound)
+    paint(canvas, laid, wound)
   }
 }
 
-fn paint(canvas: HTMLCanvasElement, wound: F64) {
+fn paint(canvas: HTMLCanvasElement, laid: Hank, wound: F64) {
   pen = canvas.get_context("2d") else return
   pen.set_transform(sharpness, 0, 0, sharpness, 0, 0)
   detail = "{words.meters(game.trip.yarn.length())} in {words.seconds(game.trip.milliseconds())}"
-  hank.draw(pen, Skein(game.trip), game.place.plan.name, detail, wound)
+  laid.draw(pen, game.place.plan.name, detail, wound)
 }
 
 fn save_picture() {
@@ -103,7 +104,7 @@ fn save_picture() {
   name = "{game.place.plan.name} skein.png"
 
   // The yarn may still be winding on, and the picture should have all of it.
-  paint(canvas, 1.0)
+  paint(canvas, Hank(Skein(game.trip)), 1.0)
   picture = await canvas.blob("image/png") else return
   Files.download(File([picture], name, type: "image/png"))
 }

@@ -2,14 +2,18 @@
 import browser
 import math { pi }
 import ../rules/skein { Skein }
+import ../rules/stretch { Stretch }
 import ../rules/vector { Vector, at, toward }
 import ./mark
 import ./pen { Pen, box, disc, glow, line, ring }
+import ./tags { Outline, Tagging }
 import ./wool { Lie }
 
-// The picture's size. A canvas of any size with these proportions can show it.
+// The picture's size. A canvas of any size with these proportions can show it, and tags.stet
+// relies on them.
 pub const width = 720.0
 pub const height = 340.0
+expect width * 17.0 == height * 36.0
 
 const stretch_length = 24.0
 const inner_radius = 46.0
@@ -50,28 +54,50 @@ fn winding(stretches: Size) -> List<Lie> {
   })
 }
 
-// The scale at which the winding fits the picture, with room round it for tags.
-fn fit(lies: [Lie]) -> F64 {
-  across = lies.map(it => it.from.x.abs()).max() else 0.0
-  down = lies.map(it => it.from.y.abs()).max() else 0.0
-  min(1.5, min(width / 2.0 / (across + 44.0), height / 2.0 / (down + 44.0)))
+// Nothing that's drawn for a stretch is farther than this from its middle. That takes in a slub,
+// the ring, and a kink's pigtail.
+fn reach_of(yarn: Stretch) -> F64 {
+  if yarn.is_kinked() { 30.0 } else { 18.0 }
 }
 
+fn outline_of(made: Skein, lies: [Lie]) -> Outline {
+  offset = peg_offset(lies.size)
+  var reach = inner_radius
+  for i, lie in lies {
+    middle = lie.point(0.5)
+    from_pegs = (middle - middle.nearest_on(at(-offset, 0.0), at(offset, 0.0))).length()
+    reach = max(reach, from_pegs + reach_of(made.stretches[i]))
+  }
+
+  Outline { offset: whole(offset), reach: whole(reach) }
+}
+
+fn whole(length: F64) -> Size { length.ceil().to_int_clamped(0, 999_999) }
+
+// Where everything lies, measured from the middle of the picture before it's scaled to fit.
+pub type Hank { made: Skein, lies: List<Lie>, tagging: Tagging }
+  // Every tag has a spot to be drawn at.
+  claim @tagging.spots.size == @made.tags.size
+
+pub fn Hank.new(made: Skein) -> Hank {
+  lies = winding(made.stretches.size)
+  knots = made.tags.map(tag => lies[tag.at].point(0.5))
+  tagging = tags.place(knots, outline_of(made, lies))
+  Hank { made, lies, tagging }
+}
+
+fn Hank.scale(self) -> F64 { min(1.5, height / 2.0 / F64(@tagging.half_height)) }
+
 // `wound` runs from 0 to 1 as the yarn is wound on, and the tags are tied on at the end.
-pub fn draw(pen: Pen, made: Skein, title: Str, detail: Str, wound: F64) {
+pub fn Hank.draw(self, pen: Pen, title: Str, detail: Str, wound: F64) {
   box(pen, 0.0, 0.0, width, height, "#171020")
   glow(pen, at(width, height) / 2.0, width * 0.55, "150 90 130", 0.36)
-  lies = winding(made.stretches.size)
   pen.save()
   pen.translate(width / 2.0, height / 2.0)
-  pen.scale(fit(lies), fit(lies))
-  draw_frame(pen, peg_offset(made.stretches.size), title, detail)
-  draw_yarn(
-    pen,
-    made,
-    lies[..(F64(made.stretches.size) * wound).to_int_clamped(0, made.stretches.size)],
-  )
-  if wound >= 1.0 { draw_marks(pen, made, lies) }
+  pen.scale(@scale(), @scale())
+  draw_frame(pen, peg_offset(@lies.size), title, detail)
+  draw_yarn(pen, @made, @lies[..(F64(@lies.size) * wound).to_int_clamped(0, @lies.size)])
+  if wound >= 1.0 { @draw_marks(pen) }
   pen.restore()
 }
 
@@ -106,31 +132,20 @@ fn draw_yarn(pen: Pen, made: Skein, lies: [Lie]) {
   }
 }
 
-// Tags on the same stretch fan out round it, so that each can be read.
-fn tag_positions(made: Skein, lies: [Lie]) -> List<Vector> {
-  List.filled_by(made.tags.size, i => {
-    tied_at = made.tags[i].at
-    earlier = made.tags[..i].count(it => it.at == tied_at)
-    outward = (lies[tied_at].from - lies[tied_at].to).turned().angle()
-    lies[tied_at].point(0.5)
-      + toward(outward + 0.72 * F64(earlier)) * (33.0 + 22.0 * F64(earlier / 8))
-  })
-}
-
-fn draw_marks(pen: Pen, made: Skein, lies: [Lie]) {
-  positions = tag_positions(made, lies)
-  for i, tag in made.tags {
-    line(pen, lies[tag.at].point(0.5), positions[i], 1.5, tag_color)
+fn Hank.draw_marks(self, pen: Pen) {
+  positions = @tagging.spots.map(it => it.position())
+  for i, tag in @made.tags {
+    line(pen, @lies[tag.at].point(0.5), positions[i], 1.5, tag_color)
   }
 
   pen.font = "700 12px system-ui, sans-serif"
   for i, position in positions {
-    disc(pen, position, 12.0, "#1a1020")
-    disc(pen, position, 10.0, tag_color)
+    disc(pen, position, F64(tags.radius), "#1a1020")
+    disc(pen, position, F64(tags.radius) - 2.0, tag_color)
     pen.fill_style = "#1a1020"
-    pen.fill_text("{i + 1}", position.x, position.y + 4.3)
+    pen.fill_text("{i + 1}", position.x, position.y + 4.3, max_width: 17.0)
   }
 
-  ring(pen, lies[made.weakest].point(0.5), 14.0, 7.0, "#1a1020")
-  ring(pen, lies[made.weakest].point(0.5), 14.0, 4.0, mark.color)
+  ring(pen, @lies[@made.weakest].point(0.5), 14.0, 7.0, "#1a1020")
+  ring(pen, @lies[@made.weakest].point(0.5), 14.0, 4.0, mark.color)
 }

@@ -3,31 +3,67 @@ import ../playing { color_at, open_game, play_moves, reckless }
 import ../rules/mills { played }
 import ../rules/escapes { Escape }
 import ../rules/skein { Tag }
-import ../rules/stretch { Stretch }
+
+fn hank_of(stretches: List<Stretch>, tied_at: [Size]) -> Hank {
+  tied = tied_at.map(at => Tag { escape: Escape { at, pull: 170, strength: 180, room: 0 }, at })
+  Hank(Skein { stretches, tags: tied, weakest: 0, is_broken: false })
+}
+
+fn even_yarn(size: Size) -> List<Stretch> { List.filled(size, Stretch { fleece: 10, twist: 60 }) }
+
+fn Hank.has_in_picture(self, center: Vector, radius: F64) -> Bool {
+  (center.x.abs() + radius) * @scale() <= width / 2.0
+    and (center.y.abs() + radius) * @scale() <= height / 2.0
+}
 
 test "every stretch has its own place inside the picture, however long the yarn is" {
-  size = each(12, 120, 300, 900)
-  scale = fit(winding(size))
-  points = winding(size).map(it => it.point(0.5))
+  laid = hank_of(even_yarn(each(12, 120, 300, 900)), [])
+  points = laid.lies.map(it => it.point(0.5))
   for i, point in points {
-    expect point.x.abs() * scale < width / 2.0 and point.y.abs() * scale < height / 2.0
+    expect laid.has_in_picture(point, 17.6)
     expect points[..i].all(other => (other - point).length() > 10.0)
   }
 }
 
-test "tags on one stretch don't cover each other" {
-  tag = Tag { escape: Escape { at: 20, pull: 170, strength: 180, room: 0 }, at: 20 }
-  stretches = List.filled(60, Stretch { fleece: 10, twist: 60 })
-  made = Skein { stretches, tags: List.filled(20, tag), weakest: 20, is_broken: false }
-  positions = tag_positions(made, winding(60))
+// A tag is 24 across. The longest slub reaches 17.6 from its middle, and a pigtail reaches 29.3.
+fn Hank.shows_every_tag(self) -> Bool {
+  positions = @tagging.spots.map(it => it.position())
   for i, position in positions {
-    expect positions[..i].all(it => (it - position).length() > 20.0)
+    if not @has_in_picture(position, 12.0) { return false }
+    if positions[..i].any(other => (other - position).length() <= 24.0) { return false }
+    for j, lie in @lies {
+      reach = if @made.stretches[j].is_kinked() { 29.3 } else { 17.6 }
+      if (lie.point(0.5) - position).length() < 12.0 + reach { return false }
+    }
+  }
+
+  positions.size == @made.tags.size
+}
+
+test "tags on one stretch or on its neighbors are apart, inside the picture and off the yarn" {
+  expect hank_of(even_yarn(60), List.filled(20, 20)).shows_every_tag()
+  expect hank_of(even_yarn(60), [20, 20, 21]).shows_every_tag()
+  expect hank_of(even_yarn(30), List.filled(17, 29)).shows_every_tag()
+  expect hank_of(even_yarn(each(12, 900)), List.filled(300, 11)).shows_every_tag()
+}
+
+test "so are any tags on any yarn" (pattern: [Stretch; 7], extra: u8, places: List<u16>) {
+  stretches = List.filled_by(12 + Int(extra), i => pattern[i % 7])
+  expect hank_of(stretches, places.map(it => Int(it) % stretches.size)).shows_every_tag()
+}
+
+test "a few tags hang close to their own stretches, and don't shrink the picture" {
+  size = each(30, 60, 120)
+  laid = hank_of(even_yarn(size), [size - 1, size - 8, size - 8])
+  expect laid.scale() == hank_of(even_yarn(size), []).scale() and laid.scale() > 1.0
+  for i, tag in laid.made.tags {
+    expect (laid.tagging.spots[i].position() - laid.lies[tag.at].point(0.5)).length() < 60.0
   }
 }
 
-fn color_in_picture(tab: BrowserTab, point: Vector, lies: [Lie]) -> Text {
-  spot =
-    (point * fit(lies) + at(width, height) / 2.0) * (tab.bounding_box(css("#skein")).width / width)
+fn color_in_picture(tab: BrowserTab, point: Vector, laid: Hank) -> Text {
+  spot = (point * laid.scale() + at(width, height) / 2.0)
+    * (tab.bounding_box(css("#skein")).width / width)
   color_at(tab, "#skein", spot.x, spot.y)
 }
 
@@ -37,11 +73,12 @@ test "the picture has the yarn in its colors, a tag for each escape, and a ring 
   tab = open_game()
   play_moves(tab, reckless, then_wait: 3500ms)
   made = Skein(played(0, reckless))
-  lies = winding(made.stretches.size)
-  expect color_in_picture(tab, lies[2].point(0.3), lies) == wool.color_of(:cream)
-  expect color_in_picture(tab, lies[22].point(0.3), lies) == wool.color_of(:weld)
-  expect color_in_picture(tab, lies[34].point(0.5) + at(0.0, 14.0), lies) == mark.color
-  expect tag_positions(made, lies).map(it => color_in_picture(tab, it + at(7.0, 0.0), lies))
+  laid = Hank(made)
+  lies = laid.lies
+  expect color_in_picture(tab, lies[2].point(0.3), laid) == wool.color_of(:cream)
+  expect color_in_picture(tab, lies[22].point(0.3), laid) == wool.color_of(:weld)
+  expect color_in_picture(tab, lies[34].point(0.5) + at(0.0, 14.0), laid) == mark.color
+  expect laid.tagging.spots.map(it => color_in_picture(tab, it.position() + at(7.0, 0.0), laid))
     == [tag_color, tag_color]
 }
 
@@ -52,10 +89,11 @@ test "a slub is drawn fatter than the yarn on either side of it" with test_tabs 
   play_moves(tab, moves, then_wait: 3500ms)
   made = Skein(played(0, moves))
   slub = made.stretches.find_where(it => it.is_slub()) else panic("the pause left no slub")
-  lies = winding(made.stretches.size)
+  laid = Hank(made)
+  lies = laid.lies
   is_fat = [slub - 1, slub, slub + 1].map(i => {
     beside = lies[i].point(0.5) - (lies[i].to - lies[i].from).unit().turned() * 7.6
-    color_in_picture(tab, beside, lies) == wool.color_of(made.stretches[i].dye)
+    color_in_picture(tab, beside, laid) == wool.color_of(made.stretches[i].dye)
   })
 
   expect is_fat == [false, true, false] and tab.texts(css("#figures dd"))[0] == "1"
