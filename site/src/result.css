@@ -1,9 +1,12 @@
 h2, p, figure, dl, dd, ol, li { margin: 0 }
 p { color: var(--faint); font-size: 0.92rem; line-height: 1.35 }
 
-figure { position: relative; border-radius: 12px; overflow: hidden; background: #171020 }
+figure { border-radius: 12px; overflow: hidden; background: #171020 }
 canvas { display: block; width: 100%; height: auto }
-figure button { position: absolute; top: 6px; right: 6px }
+
+/* The button stays off the picture, where it could hide a tag. */
+.caption { display: flex; align-items: center; justify-content: space-between; gap: 8px }
+.caption button { flex: none }
 
 dl { display: flex; flex-wrap: wrap; justify-content: space-between; gap: 6px 18px }
 dt { font-size: 0.75rem; color: var(--faint) }

@@ -24,7 +24,17 @@ pub view Summary() {
       <Rosettes/>
     }
   </div>
-  <p id="verdict">{verdict_on(game.trip)}</p>
+  <div class="caption">
+    <p id="verdict">{verdict_on(game.trip)}</p>
+    <button
+      class="ghost icon"
+      aria-label="Save picture"
+      data-tip="Save picture"
+      on.click={await save_picture()}
+    >
+      <Icon name={icons.download}/>
+    </button>
+  </div>
   <figure>
     <canvas
       id="skein"
@@ -34,14 +44,6 @@ pub view Summary() {
       aria-label="The skein"
       on.mount={await wind_on(element)}
     ></canvas>
-    <button
-      class="ghost icon"
-      aria-label="Save picture"
-      data-tip="Save picture"
-      on.click={await save_picture()}
-    >
-      <Icon name={icons.download}/>
-    </button>
   </figure>
   <dl id="figures">
     <div><dt>"Slubs"</dt><dd>"{@made.slubs()}"</dd></div>

@@ -18,6 +18,11 @@ test "a snap says where and why, and lists the escapes before it" {
   expect tab.texts(css("#escapes span"))
     == ["Carding room: 68 g on 72 g", "Carding room: 72 g on 72 g"]
 
+  for (width, height) in [(320, 568), (800, 500)] {
+    tab.resize(width, height)
+    expect not tab.bounding_box("Save picture").overlaps(tab.bounding_box(css("#skein")))
+  }
+
   tab.click("Save picture")
   wait(1s)
   expect tab.downloads().map(it => (it.name, it.body[1..4] == "PNG".bytes))

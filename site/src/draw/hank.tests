@@ -80,6 +80,10 @@ test "the picture has the yarn in its colors, a tag for each escape, and a ring 
   expect color_in_picture(tab, lies[34].point(0.5) + at(0.0, 14.0), laid) == mark.color
   expect laid.tagging.spots.map(it => color_in_picture(tab, it.position() + at(7.0, 0.0), laid))
     == [tag_color, tag_color]
+
+  // The last stretch is a kink, whose pigtail is a ring that stands out from the yarn.
+  across = (lies[52].to - lies[52].from).unit().turned()
+  expect color_in_picture(tab, lies[52].point(0.5) + across * 25.5, laid) == wool.color_of(:weld)
 }
 
 test "a slub is drawn fatter than the yarn on either side of it" with test_tabs {
