@@ -39,6 +39,8 @@ pub type Descent {
   pub readonly ticks: Size = 0,
   is_in_basket: Bool = false,
 }
+  // Fleece is only ever collected from a tuft, and a tuft only ever goes by being collected.
+  claim every method { @all_fleece() == old @all_fleece() }
   // After a break, the gauge shows the pull that did it.
   claim if @yarn.snap is some(snap) { snap.pull == @pull }
   claim not (@is_in_basket and @yarn.snap is not none)
@@ -74,9 +76,6 @@ pub fn Descent.strain_percent(self) -> Int { @pull * 100 / @yarn.strength() }
 
 // Moves on by one tick, and adds what happened to `events`.
 pub fn Descent.step(edit self, place: Mill, controls: Controls, edit events: List<Event>) {
-  // Fleece is only ever collected from a tuft, and a tuft only ever goes by being collected.
-  claim @all_fleece() == old @all_fleece()
-
   // The yarn breaks exactly when the pull is too much for some stretch of it.
   claim if old @outcome() == :underway {
     (@outcome() == :snapped) == any it in @yarn.stretches { @pull > it.strength() }

@@ -15,6 +15,11 @@ pub fn Rosette.label(self, plan: Plan) -> Text {
 }
 
 pub fn rosettes_for(trip: Descent, plan: Plan) -> List<Rosette> {
+  spec has_landed = trip.outcome() == :landed
+  claim result.has(:every_tuft) == (has_landed and trip.tufts.size == 0)
+  claim result.has(:no_kinks) == (has_landed and every it in trip.yarn.stretches { it.twist < 150 })
+  claim result.has(:under_par) == (has_landed and trip.ticks * 4 < plan.par_seconds * 1000)
+
   if trip.outcome() != :landed { return [] }
   Rosette.all.filter(rosette => match rosette {
     :every_tuft => trip.tufts.is_empty()

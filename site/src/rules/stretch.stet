@@ -52,6 +52,12 @@ pub proof fn hurrying_never_strengthens(quick: Size, slow: Size, twist: Twist) {
     <= Stretch { fleece: fleece_fed_in(slow), twist }.strength()
 }
 
+// Since strength is what the claims about breaking go by, it has to follow the fleece.
+pub proof fn thinner_is_always_weaker(thin: Stretch, fleece: Fleece) {
+  require fleece > thin.fleece
+  claim thin.strength() < Stretch { ..thin, fleece }.strength()
+}
+
 pub proof fn twisting_never_weakens_or_lengthens(before: Stretch, twist: Twist) {
   require twist >= before.twist
   claim Stretch { ..before, twist }.strength() >= before.strength()
