@@ -81,6 +81,14 @@ test "the picture has the yarn in its colors, a tag for each escape, and a ring 
   expect laid.tagging.spots.map(it => color_in_picture(tab, it.position() + at(7.0, 0.0), laid))
     == [tag_color, tag_color]
 
+  // The broken stretch is a gap, and both tags have a string that leads to it.
+  expect color_in_picture(tab, lies[34].point(0.8), laid) != wool.color_of(:weld)
+  expect color_in_picture(tab, lies[35].point(0.8), laid) == wool.color_of(:weld)
+  for spot in laid.tagging.spots {
+    string = spot.position() + (lies[34].point(0.5) - spot.position()).unit() * 14.0
+    expect color_in_picture(tab, string, laid) == tag_color
+  }
+
   // The last stretch is a kink, whose pigtail is a ring that stands out from the yarn.
   across = (lies[52].to - lies[52].from).unit().turned()
   expect color_in_picture(tab, lies[52].point(0.5) + across * 25.5, laid) == wool.color_of(:weld)
