@@ -65,6 +65,12 @@ spec fn fleece_in(tufts: [Tuft]) -> Int { tufts.sum(it => Int(it.fleece)) }
 
 spec fn Descent.all_fleece(self) -> Int { @yarn.collected + fleece_in(@tufts) }
 
+// Whether an escape has the marked stretch and the pull on the gauge, or else is the earlier one.
+spec fn Descent.accounts_for(self, escape: Escape, earlier: Escape?) -> Bool {
+  (escape.at == @yarn.weakest() and escape.strength == @yarn.strength() and escape.pull == @pull)
+    or (earlier is some(call) and escape == Escape { ..call, is_unpicked: escape.is_unpicked })
+}
+
 pub fn Descent.outcome(self) -> Outcome {
   if @yarn.snap is not none { :snapped } else if @is_in_basket { :landed } else { :underway }
 }
@@ -101,9 +107,14 @@ pub fn Descent.step(edit self, place: Mill, controls: Controls, edit events: Lis
     }
   }
 
-  // A new close call has the marked stretch, and the pull on the gauge.
-  claim if old @watch.close_call is none and @watch.close_call is some(call) {
-    call.at == @yarn.weakest() and call.strength == @yarn.strength() and call.pull == @pull
+  claim if @outcome() == :underway and @pull * 100 < @yarn.strength() * 70 {
+    @watch.close_call is none
+  }
+
+  // None is made up. Whatever the watch takes on is this moment, or the close call that it had.
+  claim if @watch.close_call is some(call) { @accounts_for(call, old @watch.close_call) }
+  claim every escape in @watch.escapes[old @watch.escapes.size..] {
+    @accounts_for(escape, old @watch.close_call)
   }
 
   if @outcome() != :underway { return }

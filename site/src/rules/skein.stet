@@ -24,6 +24,7 @@ pub fn Skein.new(trip: Descent) -> Skein {
 
   // A tag is on the stretch that nearly went, as long as that's still in the yarn.
   claim every tag in result.tags { tag.escape.is_unpicked or tag.at == tag.escape.at }
+  claim every tag in result.tags { tag.at == min(tag.escape.at, result.stretches.size - 1) }
 
   // The ring is on the marked stretch, which is the one that snapped if any did.
   claim yarn.is_marked(result.stretches, result.weakest)
