@@ -55,6 +55,17 @@ test "yarn that's made with no spin is loose" {
   expect bench.hands.spin == 0.0 and bench.line.strength() == 81
 }
 
+test "waiting with little spin firms every loose stretch near the spindle, as far as it can" {
+  var bench = Bench {}
+  for _ in 0..385 { bench.hands.drag() }
+  bench.work(steady_pace, 500)
+  expect bench.made().any(it => it.twist < 16)
+
+  // The spin is about 14, which is enough for twice that much twist.
+  bench.work(0.0, 6000)
+  expect bench.made().size == 6 and bench.made().all(it => it.twist >= 26)
+}
+
 test "the line stops growing when the fleece runs out" {
   var bench = Bench { line: Yarn(55) }
   bench.work(steady_pace, 3000)
