@@ -182,6 +182,19 @@ pub fn Yarn.wind_up(edit self, amount: Twist, limit: Twist) -> Bool {
     }
   }
 
+  // While any loose yarn in reach can take the twist, some loose yarn gets it.
+  claim every at, waiting in old @stretches {
+    if old @snap is none
+        and amount > 0
+        and at >= max(leader_size, @stretches.size - twist_reach)
+        and waiting.is_loose()
+        and waiting.twist < limit {
+      any other, before in old @stretches {
+        before.is_loose() and @stretches[other].twist > before.twist
+      }
+    }
+  }
+
   claim result
     == any at, before in old @stretches { @stretches[at].is_kinked() and not before.is_kinked() }
 
