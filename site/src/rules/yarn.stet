@@ -199,17 +199,18 @@ pub fn Yarn.wind_up(edit self, amount: Twist, limit: Twist) -> Bool {
     == any at, before in old @stretches { @stretches[at].is_kinked() and not before.is_kinked() }
 
   if @snap is not none { return false }
-  at = @next_to_twist() else return false
+  at = @next_to_twist(limit) else return false
   if @stretches[at].twist >= limit { return false }
   @stretches[at].twist = min(@stretches[at].twist + amount, limit)
   @stretches[at].is_kinked()
 }
 
-// Twist firms up any loose yarn in its reach first. After that it piles up at the spindle.
-fn Yarn.next_to_twist(self) -> Size? {
+// Twist firms up any loose yarn in its reach first, as far as `limit` allows. After that it piles
+// up at the spindle.
+fn Yarn.next_to_twist(self, limit: Twist) -> Size? {
   from = max(leader_size, @stretches.size - twist_reach)
   near = @stretches[from..]
-  at = near.find_where(it => it.twist < firm_twist)
+  at = near.find_where(it => it.twist < min(firm_twist, limit))
     else try near.find_last_where(it => it.twist < kink_twist)
   from + at
 }
