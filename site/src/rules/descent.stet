@@ -111,6 +111,12 @@ pub fn Descent.step(edit self, place: Mill, controls: Controls, edit events: Lis
     @watch.close_call is none
   }
 
+  // However weak the yarn is, a close call doesn't go on while the spindle just hangs there, unless
+  // its 50 g are themselves a narrow pull. Otherwise a later break would wipe it from the story.
+  claim if @outcome() == :underway and @pull <= 50 and @watch.close_call is not none {
+    escapes.is_narrow(@pull, @yarn.strength())
+  }
+
   // None is made up. Whatever the watch takes on is this moment, or the close call that it had.
   claim if @watch.close_call is some(call) { @accounts_for(call, old @watch.close_call) }
   claim every escape in @watch.escapes[old @watch.escapes.size..] {
