@@ -35,7 +35,7 @@ pub type Descent {
   // The tufts that are still to be gathered.
   pub readonly tufts: List<Tuft>,
   // In grams.
-  pub readonly pull: Int = 50,
+  pub readonly pull: Int = spindle.weight,
   pub readonly ticks: Size = 0,
   is_in_basket: Bool = false,
 }

@@ -1,4 +1,5 @@
 // A narrow escape is a pull that comes close to breaking the yarn, and then eases off.
+import ./spindle
 
 pub const narrow_percent = 85
 const eased_percent = 70
@@ -8,6 +9,11 @@ pub data Escape { at: Size, pull: Int, strength: Int, room: Size, is_unpicked: B
 
 fn Escape.reaches(self, percent: Int) -> Bool { @pull * 100 >= @strength * percent }
 fn Escape.spare(self) -> Int { @strength - @pull }
+
+// On the weakest yarn, the spindle's own weight is more than `eased_percent` of the strength.
+fn Escape.is_eased(self) -> Bool {
+  not @reaches(if @pull <= spindle.weight { narrow_percent } else { eased_percent })
+}
 
 pub type Watch {
   pub readonly escapes: List<Escape> = [],
@@ -48,6 +54,7 @@ pub fn Watch.note_size(edit self, stretches: Size) {
 pub fn Watch.note(edit self, moment: Escape) -> Escape? {
   proved require moment.strength > 0
   spec has_eased = moment.pull * 100 < moment.strength * 70
+    or (moment.pull <= 50 and not is_narrow(moment.pull, moment.strength))
   claim result == if has_eased { old @close_call } else { none }
   claim @escapes == if result is some(escape) { old @escapes + [escape] } else { old @escapes }
   claim (@close_call is none)
@@ -60,7 +67,7 @@ pub fn Watch.note(edit self, moment: Escape) -> Escape? {
       and (if old @close_call is some(before) { worst.spare() <= before.spare() })
   }
 
-  if not moment.reaches(eased_percent) { return @end_close_call() }
+  if moment.is_eased() { return @end_close_call() }
   is_worst = if @close_call is some(worst) { moment.spare() < worst.spare() } else { true }
   if moment.reaches(narrow_percent) and is_worst { @close_call = moment }
   none

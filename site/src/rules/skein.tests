@@ -30,10 +30,11 @@ test "an escape keeps its tag when its stretch has been unpicked" {
   expect after.tags.all(it => it.at == 11 and it.escape.is_unpicked)
 }
 
-// This yarn is thin and a little loose, so the spindle's weight alone is 78% of its strength.
+// This yarn is thin and a little loose, so the spindle's weight alone is 78% of its strength. The
+// pull peaks twice as the hurry ends and once as the climb begins, and falls under 50 g each time.
 test "a close call that was followed by a rest has a tag, though the yarn snaps later" {
   rested = "5".repeat(160) + "bbbbbbbaaaaaa" + "5".repeat(40)
   made = Skein(played(0, rested + "99997777"))
   expect made.is_broken
-  expect made.tags.map(it => (it.escape.pull, it.escape.strength)) == [(64, 64)]
+  expect made.tags.map(it => (it.escape.pull, it.escape.strength)) == [(64, 64), (64, 64), (61, 64)]
 }

@@ -4,7 +4,8 @@ import ./route { Route }
 import ./vector { Vector, at }
 
 pub const radius = 16.0
-pub const grams = 50.0
+pub const weight = 50
+pub const grams = F64(weight)
 pub const gravity = 1300.0
 
 // Wool is springy. These are accelerations, for each centimeter of stretch and each centimeter a
