@@ -38,3 +38,9 @@ test "a close call that was followed by a rest has a tag, though the yarn snaps 
   expect made.is_broken
   expect made.tags.map(it => (it.escape.pull, it.escape.strength)) == [(64, 64), (64, 64), (61, 64)]
 }
+
+test "a break that's blamed on a short hurry has thin yarn in its figures" {
+  made = Skein(played(1, "2466666444aa799"))
+  expect made.is_broken and made.stretches[made.weakest].fleece == 8 and made.fault() == :thin
+  expect made.thin_length() >= 10
+}
