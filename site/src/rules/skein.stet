@@ -49,6 +49,12 @@ pub fn Skein.thin_length(self) -> Int {
 
 // If the stretch was both thin and loose, this is whichever cost it more.
 pub fn Skein.fault(self) -> Fault {
+  // The blame agrees with the figures, where lengths are given in whole tenths of a meter.
+  claim if result == :thin { @stretches[@weakest].is_thin() and @thin_length() >= 10 }
+  claim if result == :loose { @stretches[@weakest].is_loose() }
+  claim (result == :overswung)
+    == not (@stretches[@weakest].is_thin() or @stretches[@weakest].is_loose())
+
   worst = @stretches[@weakest]
   if_firm = Stretch { ..worst, twist: stretch.firm_twist }.strength()
   if_even = Stretch { ..worst, fleece: max(worst.fleece, stretch.even_fleece) }.strength()

@@ -42,6 +42,10 @@ pub fn Stretch.is_thin(self) -> Bool { @fleece <= thin_fleece }
 // Fleece keeps feeding in while a stretch is let out, so a hurried one is thin, and a pause leaves
 // a slub.
 pub fn fleece_fed_in(milliseconds: Size) -> Fleece {
+  // A steady pace takes 100 ms, give or take a tick.
+  claim Stretch { fleece: result, twist: firm_twist }.is_thin() == (milliseconds < 95)
+  claim Stretch { fleece: result, twist: firm_twist }.is_slub() == (milliseconds >= 700)
+
   if milliseconds <= 100 { return max(4, (milliseconds + 5) / 10) }
   min(18, even_fleece + (milliseconds - 100) / 120)
 }
