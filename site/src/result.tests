@@ -4,7 +4,7 @@ import ./rules/recording { demos }
 
 with test_tabs
 
-// This yarn has 53 stretches. The 19th to the 51st are thin, the 35th is the first with only 4
+// This yarn has 53 stretches. The 15th to the 52nd are thin, the 35th is the first with only 4
 // units of fleece, and the last is a kink.
 test "a snap says where and why, and lists the escapes before it" {
   set_time_limit(2m)
@@ -14,7 +14,7 @@ test "a snap says where and why, and lists the escapes before it" {
     "A pull of 146 g broke a stretch that held 72 g, 3.4 m from the hook. That stretch was hurried, and came out thin.",
   ]
   expect tab.texts(css("#pull b, #pull small")) == ["146 g", "Weakest holds 72 g"]
-  expect tab.texts(css("#figures dd")) == ["0", "1", "3.3 m", "2", "374 of 1182"]
+  expect tab.texts(css("#figures dd")) == ["0", "1", "3.8 m", "2", "374 of 1182"]
   expect tab.texts(css("#escapes span"))
     == ["Carding room: 68 g on 72 g", "Carding room: 72 g on 72 g"]
 

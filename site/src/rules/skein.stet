@@ -43,8 +43,9 @@ pub fn Skein.new(trip: Descent) -> Skein {
 pub fn Skein.slubs(self) -> Size { @stretches.count(it => it.is_slub()) }
 pub fn Skein.kinks(self) -> Size { @stretches.count(it => it.is_kinked()) }
 
+// In centimeters, rounded up to a tenth of a meter so that one thin kink isn't shown as nothing.
 pub fn Skein.thin_length(self) -> Int {
-  @stretches.filter(it => it.is_thin()).sum(it => it.length())
+  @stretches.filter(it => it.is_thin()).sum(it => it.length()).ceil_div(10) * 10
 }
 
 // If the stretch was both thin and loose, this is whichever cost it more.

@@ -11,7 +11,7 @@ test "slubs, kinks and thin yarn are each counted" {
       twist,
     })
   )
-  expect (made.slubs(), made.kinks(), made.thin_length()) == (2, 3, 13)
+  expect (made.slubs(), made.kinks(), made.thin_length()) == (2, 3, 30)
 }
 
 test "a break is blamed on whatever weakened the stretch most" {

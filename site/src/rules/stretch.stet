@@ -6,7 +6,6 @@ pub const kinked_length = 3
 // The fleece in a stretch that was let out at a steady pace.
 pub const even_fleece = 10
 const slub_fleece = 15
-const thin_fleece = 7
 
 // With less twist than this the fibers slip, and with kink_twist the yarn doubles back on itself.
 pub const firm_twist = 40
@@ -37,7 +36,7 @@ pub fn Stretch.length(self) -> Int {
 pub fn Stretch.is_kinked(self) -> Bool { @twist >= kink_twist }
 pub fn Stretch.is_loose(self) -> Bool { @twist < firm_twist }
 pub fn Stretch.is_slub(self) -> Bool { @fleece >= slub_fleece }
-pub fn Stretch.is_thin(self) -> Bool { @fleece <= thin_fleece }
+pub fn Stretch.is_thin(self) -> Bool { @fleece < even_fleece }
 
 // Fleece keeps feeding in while a stretch is let out, so a hurried one is thin, and a pause leaves
 // a slub.
