@@ -110,3 +110,15 @@ test "a slub is drawn fatter than the yarn on either side of it" with test_tabs 
 
   expect is_fat == [false, true, false] and tab.texts(css("#figures dd"))[0] == "1"
 }
+
+test "a kink can be seen, though the next loop has a slub at the same place" with test_tabs {
+  set_time_limit(3m)
+  moves = "222222222222222226444445555555114111111662222266666111bbb44444666668888888"
+  tab = open_game()
+  play_moves(tab, moves, then_wait: 3500ms)
+  laid = Hank(Skein(played(0, moves)))
+  expect laid.made.stretches[53].is_kinked() and laid.made.stretches[87].is_slub()
+  across = (laid.lies[53].to - laid.lies[53].from).unit().turned()
+  expect color_in_picture(tab, laid.lies[53].point(0.5) - across * 25.5, laid)
+    == wool.color_of(:weld)
+}
