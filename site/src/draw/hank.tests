@@ -1,6 +1,6 @@
 import test_tabs { BrowserTab, css }
 import ../playing { color_at, open_game, play_moves, reckless }
-import ../rules/mills { played }
+import ../rules/mills { plans, played }
 import ../rules/escapes { Escape }
 import ../rules/skein { Tag }
 
@@ -111,14 +111,31 @@ test "a slub is drawn fatter than the yarn on either side of it" with test_tabs 
   expect is_fat == [false, true, false] and tab.texts(css("#figures dd"))[0] == "1"
 }
 
-test "a kink can be seen, though the next loop has a slub at the same place" with test_tabs {
+// Whether a stretch's own color is at any of these offsets from its middle. An offset's x is along
+// the yarn, and its y is across it.
+fn Hank.shows_stretch(self, tab: BrowserTab, i: Size, offsets: [Vector]) -> Bool {
+  along = (@lies[i].to - @lies[i].from).unit()
+  offsets.any(offset => {
+    point = @lies[i].point(0.5) + along * offset.x + along.turned() * offset.y
+    color_in_picture(tab, point, self) == wool.color_of(@made.stretches[i].dye)
+  })
+}
+
+// In each of these skeins, a kink meets a slub of another color on the next loop.
+test "every slub and kink can be seen on a crowded skein" with test_tabs {
   set_time_limit(3m)
-  moves = "222222222222222226444445555555114111111662222266666111bbb44444666668888888"
-  tab = open_game()
+  (number, moves) = each(
+    (0, "222222222222222226444445555555114111111662222266666111bbb44444666668888888"),
+    (1, "22222444444266664222244555444444441111155466333444444311333333311111bbb44444666"),
+  )
+  tab = open_game(mill: plans[number].name)
   play_moves(tab, moves, then_wait: 3500ms)
-  laid = Hank(Skein(played(0, moves)))
-  expect laid.made.stretches[53].is_kinked() and laid.made.stretches[87].is_slub()
-  across = (laid.lies[53].to - laid.lies[53].from).unit().turned()
-  expect color_in_picture(tab, laid.lies[53].point(0.5) - across * 25.5, laid)
-    == wool.color_of(:weld)
+  laid = Hank(Skein(played(number, moves)))
+  expect laid.made.slubs() > 0 and laid.made.kinks() > 0
+  bulge = [at(-7.0, 8.0), at(7.0, 8.0), at(-7.0, -8.0), at(7.0, -8.0)]
+  for i, yarn in laid.made.stretches {
+    pigtail = at(0.0, if i % 2 == 0 { 25.5 } else { -25.5 })
+    if yarn.is_kinked() { expect laid.shows_stretch(tab, i, [pigtail]) }
+    if yarn.is_slub() { expect laid.shows_stretch(tab, i, bulge) }
+  }
 }
