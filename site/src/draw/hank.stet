@@ -114,21 +114,19 @@ fn draw_frame(pen: Pen, offset: F64, title: Str, detail: Str) {
   pen.fill_text(detail, 0, 17)
 }
 
-// Slubs and kinks are drawn again at the end, so that a later loop can't hide one.
-fn draw_yarn(pen: Pen, made: Skein, lies: [Lie]) {
-  for is_second_pass in [false, true] {
-    for i, lie in lies {
-      yarn = made.stretches[i]
-      if is_second_pass and not (yarn.is_slub() or yarn.is_kinked()) { continue }
-      is_gap = made.is_broken and i == made.weakest
-      wool.draw_stretch(
-        pen,
-        yarn,
-        if is_gap { Lie { from: lie.from, to: lie.point(0.1) } } else { lie },
-        zoom,
-        i,
-      )
-    }
+// Slubs go over the plain yarn, and kinks over the slubs, so that a later loop can't hide either.
+fn draw_yarn(pen: Pen, made: Skein, take lies: List<Lie>) {
+  if made.is_broken and edit lies.get(made.weakest) is some(gap) {
+    gap = Lie { from: gap.from, to: gap.point(0.1) }
+  }
+
+  for i, lie in lies { wool.draw_strand(pen, made.stretches[i], lie, zoom, i) }
+  for i, lie in lies {
+    if made.stretches[i].is_slub() { wool.draw_strand(pen, made.stretches[i], lie, zoom, i) }
+  }
+
+  for i, lie in lies {
+    if made.stretches[i].is_kinked() { wool.draw_kink(pen, made.stretches[i], lie, zoom, i) }
   }
 }
 

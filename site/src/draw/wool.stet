@@ -25,6 +25,12 @@ pub fn Lie.point(self, share: F64) -> Vector {
 
 // `zoom` thickens the yarn, and `seed` keeps each stretch's stray fibers in the same place.
 pub fn draw_stretch(pen: Pen, yarn: Stretch, lie: Lie, zoom: F64, seed: Int) {
+  draw_strand(pen, yarn, lie, zoom, seed)
+  if yarn.is_kinked() { draw_kink(pen, yarn, lie, zoom, seed) }
+}
+
+// All of a stretch but its kink.
+pub fn draw_strand(pen: Pen, yarn: Stretch, lie: Lie, zoom: F64, seed: Int) {
   color = color_of(yarn.dye)
   width = zoom * 0.5 * F64(min(yarn.fleece, 13))
   middle = lie.point(0.5)
@@ -41,9 +47,6 @@ pub fn draw_stretch(pen: Pen, yarn: Stretch, lie: Lie, zoom: F64, seed: Int) {
 
   if yarn.is_loose() { draw_fuzz(pen, middle, along, width, color, seed) }
   draw_twist(pen, yarn, lie, width, zoom)
-  if yarn.is_kinked() {
-    draw_kink(pen, middle, along.turned() * (if seed % 2 == 0 { zoom } else { -zoom }), color)
-  }
 }
 
 // The more twist there is, the more grooves there are, and the steeper they lie.
@@ -61,12 +64,14 @@ fn draw_twist(pen: Pen, yarn: Stretch, lie: Lie, width: F64, zoom: F64) {
 }
 
 // A kink is a pigtail that sticks out from the yarn.
-fn draw_kink(pen: Pen, root: Vector, outward: Vector, color: Str) {
-  size = outward.length()
-  line(pen, root + outward * 3.0, root + outward * 6.0, 4.6 * size, shadow)
-  ring(pen, root + outward * 9.0, 2.6 * size, 3.4 * size, shadow)
-  line(pen, root, root + outward * 6.0, 3.2 * size, color)
-  ring(pen, root + outward * 9.0, 2.6 * size, 2.0 * size, color)
+pub fn draw_kink(pen: Pen, yarn: Stretch, lie: Lie, zoom: F64, seed: Int) {
+  color = color_of(yarn.dye)
+  root = lie.point(0.5)
+  outward = (lie.to - lie.from).unit().turned() * (if seed % 2 == 0 { zoom } else { -zoom })
+  line(pen, root + outward * 3.0, root + outward * 6.0, 4.6 * zoom, shadow)
+  ring(pen, root + outward * 9.0, 2.6 * zoom, 3.4 * zoom, shadow)
+  line(pen, root, root + outward * 6.0, 3.2 * zoom, color)
+  ring(pen, root + outward * 9.0, 2.6 * zoom, 2.0 * zoom, color)
 }
 
 fn draw_fuzz(pen: Pen, middle: Vector, along: Vector, width: F64, color: Str, seed: Int) {
