@@ -108,7 +108,7 @@ fn Replay.stretch_on(self, tab: BrowserTab, margin: F64) -> Vector {
 // What the page lays over the canvas, in the canvas's own pixels.
 fn overlays(
   tab: BrowserTab,
-  selector: Str = ".panel, .advice span, .pads button",
+  selector: Str = ".panel, .advice span, .pads button, dialog",
 ) -> List<BoundingBox> {
   stage = tab.bounding_box(css("#stage"))
   tab.bounding_boxes(css(selector))
@@ -162,6 +162,18 @@ test "the advice covers neither the mark nor its tag, when the stretch is on the
     // The tag is beside the mark or over it.
     expect [spot.y, spot.y - 27.0].sum(y => lettering_in(tab, y, margin, F64(width) - margin)) > 10
   }
+}
+
+test "pausing doesn't hide the mark" with test_tabs {
+  moves = "22bbb222"
+  tab = open_game(width: 320, height: 568)
+  play_moves(tab, moves, then_wait: 0s)
+  tab.press("p")
+  wait(400ms)
+  var replay = Replay(0)
+  replay.play(moves, moves.size * 6)
+  spot = replay.stretch_on(tab, 0.0)
+  expect tab.is_visible("Paused") and is_red_round(tab, spot, 9.8) and is_uncovered(tab, spot)
 }
 
 test "in a window of any shape, the panels and buttons keep off the mill" with test_tabs {
