@@ -7,16 +7,26 @@ import ./rules/spinner { steady_pace }
 pub const reckless = "bbbbbbbb55444444666666"
 
 // Every frame has to be drawn, so these tests use few of them, in a small window.
-pub fn open_menu(width: Int = 800, height: Int = 500) -> BrowserTab {
+pub fn open_menu(
+  width: Int = 800,
+  height: Int = 500,
+  has_touch_screen: Bool = false,
+) -> BrowserTab {
   tab = open_blank_tab()
+  if has_touch_screen { tab.add_touch_screen() }
   tab.resize(width, height)
   tab.set_frame_rate(25)
   tab.visit("/")
   tab
 }
 
-pub fn open_game(mill: Str = "Lark Mill", width: Int = 800, height: Int = 500) -> BrowserTab {
-  tab = open_menu(width: width, height: height)
+pub fn open_game(
+  mill: Str = "Lark Mill",
+  width: Int = 800,
+  height: Int = 500,
+  has_touch_screen: Bool = false,
+) -> BrowserTab {
+  tab = open_menu(width: width, height: height, has_touch_screen: has_touch_screen)
   tab.click(mill)
   tab.click("Play {mill}")
   wait(200ms)

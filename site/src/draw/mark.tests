@@ -176,11 +176,14 @@ test "pausing doesn't hide the mark" with test_tabs {
   expect tab.is_visible("Paused") and is_red_round(tab, spot, 9.8) and is_uncovered(tab, spot)
 }
 
-test "in a window of any shape, the panels and buttons keep off the mill" with test_tabs {
-  tab = open_game()
+test "in a window of any shape, only the advice lies over the mill, even in a pause"
+    with test_tabs {
+  set_time_limit(3m)
+  tab = open_game(has_touch_screen: each(false, true))
+  tab.set_frame_rate(5)
   for (width, height, margin) in [
     (320, 568, 0.0), (768, 1024, 0.0), (780, 500, 0.0), (781, 500, 200.0), (568, 320, 170.4),
-    (640, 360, 192.0), (1920, 1080, 200.0),
+    (440, 280, 132.0), (640, 360, 192.0), (1920, 1080, 200.0),
   ] {
     tab.resize(width, height)
     stage = tab.bounding_box(css("#stage"))
@@ -192,6 +195,22 @@ test "in a window of any shape, the panels and buttons keep off the mill" with t
     }
 
     expect not overlays(tab, selector: ".panel, .pads button").any(it => it.overlaps(mill))
+    for tool in ["Sound", "Restart", "Pause"] {
+      tab.hover(tool)
+      wait(400ms)
+      expect not overlays(tab, selector: "[role=tooltip]").any(it => it.overlaps(mill))
+    }
+
+    tab.click("Pause")
+    wait(400ms)
+    expect not overlays(tab, selector: "dialog, dialog *").any(it => it.overlaps(mill))
+    expect not tab.overflows_horizontally(css("dialog"))
+    for box in tab.bounding_boxes(css("dialog button")) {
+      expect box.x >= 0.0 and box.x + box.width <= F64(width)
+      expect box.y >= 0.0 and box.y + box.height <= F64(height)
+    }
+
+    tab.click("Carry on")
   }
 }
 
