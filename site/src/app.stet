@@ -1,4 +1,5 @@
 import icons { Icon }
+import widgets/floating
 import widgets/tooltips { Tooltips }
 import ./controls
 import ./dialogs { Paused, Result }
@@ -18,7 +19,8 @@ view Page() {
     on.keyup={controls.release_key(event)}
   >
     <Stage/>
-    <Tooltips/>
+    // A centered tooltip would reach out of its panel, and could cover the mark.
+    <Tooltips placement={floating.Placement { align: :start }}/>
     if game.phase == :menu { <Menu/> } else { <Panels/> }
     if game.phase == :paused { <Paused/> }
     if game.phase == :finished { <Result/> }

@@ -4,7 +4,7 @@ import ./game
 import ./result { Summary }
 
 pub view Paused() {
-  <Dialog aria-label="Paused" on.close={game.resume()} on.keydown={press_key(event)}>
+  <Dialog class="paused" aria-label="Paused" on.close={game.resume()} on.keydown={press_key(event)}>
     <h2>"Paused"</h2>
     <footer>
       <button class="ghost" on.click={game.show_menu()}>"All mills"</button>

@@ -179,7 +179,8 @@ test "pausing doesn't hide the mark" with test_tabs {
 test "in a window of any shape, only the advice lies over the mill, even in a pause"
     with test_tabs {
   set_time_limit(3m)
-  tab = open_game(has_touch_screen: each(false, true))
+  has_touch_screen = each(false, true)
+  tab = open_game(has_touch_screen: has_touch_screen)
   tab.set_frame_rate(5)
   for (width, height, margin) in [
     (320, 568, 0.0), (768, 1024, 0.0), (780, 500, 0.0), (781, 500, 200.0), (568, 320, 170.4),
@@ -196,12 +197,14 @@ test "in a window of any shape, only the advice lies over the mill, even in a pa
 
     expect not overlays(tab, selector: ".panel, .pads button").any(it => it.overlaps(mill))
     for tool in ["Sound", "Restart", "Pause"] {
+      // Nothing hovers on a touch screen.
+      if has_touch_screen { break }
       tab.hover(tool)
       wait(400ms)
       expect not overlays(tab, selector: "[role=tooltip]").any(it => it.overlaps(mill))
     }
 
-    tab.click("Pause")
+    tab.press("p")
     wait(400ms)
     expect not overlays(tab, selector: "dialog, dialog *").any(it => it.overlaps(mill))
     expect not tab.overflows_horizontally(css("dialog"))
