@@ -46,6 +46,12 @@ test "a control stays held until both of its keys are let go" {
   expect pressed(tab) == []
 }
 
+test "Pause can be tapped on a phone that's on its side, under the browser's own bars" {
+  tab = open_on_phone(740, 280)
+  tab.tap("Pause")
+  expect tab.is_visible("Paused")
+}
+
 test "on a phone, either way up, the panels and buttons are on the screen and apart" {
   (width, height) = each((360, 640), (740, 360), (320, 568), (568, 320))
   tab = open_on_phone(width, height)
