@@ -1,16 +1,12 @@
-import test_tabs { BrowserTab, css, open_blank_tab, wait }
-import ./playing { open_game }
+import test_tabs { BrowserTab, css, wait }
+import ./playing { open_game, open_menu }
 
 with test_tabs
 
 fn pressed(tab: BrowserTab) -> List<Text> { tab.texts(css(".pads [aria-pressed=true] span")) }
 
 fn open_on_phone(width: Int, height: Int) -> BrowserTab {
-  tab = open_blank_tab()
-  tab.add_touch_screen()
-  tab.resize(width, height)
-  tab.set_frame_rate(25)
-  tab.visit("/")
+  tab = open_menu(width: width, height: height, has_touch_screen: true)
   tab.tap("Play Lark Mill")
   tab
 }
@@ -53,12 +49,20 @@ test "Pause can be tapped on a phone that's on its side, under the browser's own
 }
 
 test "on a phone, either way up, the panels and buttons are on the screen and apart" {
-  (width, height) = each((360, 640), (740, 360), (320, 568), (568, 320))
-  tab = open_on_phone(width, height)
-  boxes = tab.bounding_boxes(css(".gauges, .progress, .tools button, .pads button"))
-  for i, box in boxes {
-    expect box.x >= 0.0 and box.x + box.width <= F64(width) and box.y + box.height <= F64(height)
-    expect not boxes[..i].any(other => other.overlaps(box))
+  set_time_limit(2m)
+  var windows: List<(Int, Int)> = [(360, 640), (320, 568), (320, 450)]
+  for width in [568, 667, 740, 932] {
+    for height in 260..=360 by 20 { windows.push((width, height)) }
+  }
+
+  tab = open_on_phone(360, 640)
+  for (width, height) in windows {
+    tab.resize(width, height)
+    boxes = tab.bounding_boxes(css(".gauges, .progress, .tools button, .pads button"))
+    for i, box in boxes {
+      expect box.x >= 0.0 and box.x + box.width <= F64(width) and box.y + box.height <= F64(height)
+      expect not boxes[..i].any(other => other.overlaps(box))
+    }
   }
 }
 
