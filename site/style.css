@@ -29,6 +29,7 @@ main { position: fixed; inset: 0; overflow: hidden; background: var(--ink); colo
 .advice span { display: inline-block; padding: 7px 16px; border-radius: 16px; line-height: 1.3; background: #1a1322e0 }
 
 @media (max-height: 480px), (max-width: 700px) { .advice { font-size: 0.8rem } }
+@media (max-height: 319px) { .panel { top: 6px; padding-block: 8px } }
 
 /* On a narrow one they go above it, so that they never cover the mill. */
 @media (max-aspect-ratio: 39/25) {

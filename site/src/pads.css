@@ -27,6 +27,12 @@ kbd { margin-top: 2px; font-size: 0.7rem; color: inherit; border-color: #8888; b
 
 @media (pointer: coarse), (max-height: 480px) { kbd { display: none } }
 
+/* A phone on its side has this little room under the browser's bars, and the tools need some too. */
+@media (max-height: 319px) and (aspect-ratio > 39/25) {
+  .swing, .pace { bottom: 6px }
+  button { min-height: 44px; padding-block: 2px }
+}
+
 @media (max-aspect-ratio: 39/25) {
   .pads { grid-area: pads; display: flex; justify-content: space-between; gap: 16px; padding: 8px }
   .swing, .pace { position: static; width: auto; display: flex }
