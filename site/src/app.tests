@@ -33,6 +33,15 @@ test "the clock waits for the first press, and stops while the game is paused" {
   expect not tab.is_visible("Paused") and time_shown(tab) == "2.0 s"
 }
 
+test "holding Escape a little too long leaves the game paused" {
+  tab = open_game()
+  hold(tab, "down", 500ms)
+  tab.key_down("escape")
+  wait(500ms)
+  tab.key_repeat("escape")
+  expect tab.is_visible("Paused")
+}
+
 test "leaving the window pauses the game, and lets go of the keys" {
   tab = open_game()
   tab.key_down("down")
