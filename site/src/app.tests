@@ -33,13 +33,22 @@ test "the clock waits for the first press, and stops while the game is paused" {
   expect not tab.is_visible("Paused") and time_shown(tab) == "2.0 s"
 }
 
-test "holding Escape a little too long leaves the game paused" {
+test "a key that's held pauses the game just once, and carries on just once" {
+  set_time_limit(2m)
+  key = each("escape", "p", "enter")
   tab = open_game()
-  hold(tab, "down", 500ms)
-  tab.key_down("escape")
-  wait(500ms)
-  tab.key_repeat("escape")
-  expect tab.is_visible("Paused")
+  if key == "enter" { tab.focus("Pause") }
+  hold(tab, "down", 200ms)
+  for is_paused in [true, false] {
+    tab.key_down(key)
+    for _ in 0..3 {
+      wait(500ms)
+      tab.key_repeat(key)
+      expect tab.is_visible("Paused") == is_paused
+    }
+
+    tab.key_up(key)
+  }
 }
 
 test "leaving the window pauses the game, and lets go of the keys" {
@@ -72,16 +81,20 @@ test "landing in the basket leads on to the next mill" {
   expect tab.texts(css("#time, #tufts")) == ["0.0 s", "0 of 5"]
 }
 
-test "swinging on hurried yarn snaps it, and a Space that's still held doesn't dismiss the result" {
+test "swinging on hurried yarn snaps it, and no key that's still held dismisses the result" {
   set_time_limit(2m)
   tab = open_game()
   play_moves(tab, reckless, then_wait: 0s)
-  tab.key_down("space")
+  keys = ["space", "escape", "enter", "p", "m", "down", "s"]
+  for key in keys { tab.key_down(key) }
   wait(2s)
   expect tab.is_visible("Snapped!") and not tab.is_visible("Next mill")
-  tab.key_repeat("space")
-  tab.key_up("space")
-  expect tab.is_visible("Snapped!")
+  for key in keys {
+    tab.key_repeat(key)
+    tab.key_up(key)
+    expect tab.is_visible("Snapped!")
+  }
+
   tab.click("Spin again")
   wait(500ms)
   expect tab.texts(css("#time, #length")) == ["0.0 s", "1.2 m"]
