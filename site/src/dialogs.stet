@@ -36,9 +36,9 @@ pub view Result() {
   </AlertDialog>
 }
 
-// Space may still be held from the descent, and its repeats mustn't press a button.
+// A key may still be held from the descent, and its repeats mustn't close the dialog.
 fn press_key(event: KeyEvent) {
-  if event.repeat and event.key == " " { event.prevent_default() }
+  if event.repeat and event.key is " " | "Escape" { event.prevent_default() }
   if event.repeat or event.ctrl or event.meta or event.alt { return }
   match event.key {
     "r" | "R" => game.start()
