@@ -73,15 +73,14 @@ view Panels() {
 fn press_key(event: KeyEvent) {
   if game.phase == :menu or event.ctrl or event.meta or event.alt { return }
   controls.press_key(event)
-  if event.repeat { return }
-  match event.key {
-    "m" | "M" => sound.toggle()
-    "r" | "R" => game.start()
-    "p" | "P" | "Escape" => {
+  command = controls.command_for(event) else return
+  match command {
+    :sound => sound.toggle()
+    :restart => game.start()
+    :pause => {
       // Otherwise the same Escape would close the dialog that it opens.
       event.prevent_default()
       game.pause()
     }
-    else => {}
   }
 }

@@ -122,6 +122,12 @@ test "the sound can be turned off, and stays off after a reload" {
   expect tab.attribute("Sound", "aria-pressed") == "true"
 }
 
+test "M turns the sound off while the game is paused" {
+  tab = open_game()
+  for key in ["p", "m", "p"] { tab.press(key) }
+  expect tab.attribute("Sound", "aria-pressed") == "false"
+}
+
 test "random clicks and keys never break the page" {
   set_time_limit(2m)
   tab = open_game()

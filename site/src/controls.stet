@@ -1,4 +1,4 @@
-// Which controls are being held down.
+// What the keys do, and which controls are being held down.
 import ./rules/descent { Controls }
 import ./rules/spinner { climbing_pace, fastest_pace, steady_pace }
 
@@ -12,6 +12,18 @@ table control_for(code: Str) -> Control? {
   "ArrowDown" or "KeyS"  => :let_out
   "Space"                => :hurry
   else                   => none
+}
+
+pub type Command = restart | pause | sound
+
+pub fn command_for(event: KeyEvent) -> Command? {
+  if event.repeat or event.ctrl or event.meta or event.alt { return none }
+  match event.key {
+    "r" | "R" => :restart
+    "p" | "P" | "Escape" => :pause
+    "m" | "M" => :sound
+    else => none
+  }
 }
 
 var keys = Map<Text, Control>()
