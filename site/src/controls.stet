@@ -16,12 +16,17 @@ table control_for(code: Str) -> Control? {
 
 pub type Command = restart | pause | sound
 
+// Commands go by a key's letter, or by its place if the letter is from another alphabet.
 pub fn command_for(event: KeyEvent) -> Command? {
   if event.repeat or event.ctrl or event.meta or event.alt { return none }
-  match event.key {
-    "r" | "R" => :restart
-    "p" | "P" | "Escape" => :pause
-    "m" | "M" => :sound
+
+  // Steering comes first, since a layout may have R where WASD has S.
+  if control_for(event.code) is not none { return none }
+  name = if event.key.bytes.all(it => it < 128) { event.key } else { event.code }
+  match name {
+    "r" | "R" | "KeyR" => :restart
+    "p" | "P" | "KeyP" | "Escape" => :pause
+    "m" | "M" | "KeyM" => :sound
     else => none
   }
 }

@@ -1,7 +1,9 @@
 // What's shown over the mill when a descent is paused, or over.
 import widgets/dialog { AlertDialog, Dialog }
+import ./controls
 import ./game
 import ./result { Summary }
+import ./sound
 
 pub view Paused() {
   <Dialog class="paused" aria-label="Paused" on.close={game.resume()} on.keydown={press_key(event)}>
@@ -39,10 +41,10 @@ pub view Result() {
 // A key may still be held from the descent, and its repeats mustn't close the dialog.
 fn press_key(event: KeyEvent) {
   if event.repeat and event.key is " " | "Escape" { event.prevent_default() }
-  if event.repeat or event.ctrl or event.meta or event.alt { return }
-  match event.key {
-    "r" | "R" => game.start()
-    "p" | "P" => game.resume()
-    else => {}
+  command = controls.command_for(event) else return
+  match command {
+    :sound => sound.toggle()
+    :restart => game.start()
+    :pause => game.resume()
   }
 }
