@@ -48,3 +48,11 @@ test "records that can't be read don't stop the game" {
   tab.reload()
   expect shown(tab) == ([], 0) and tab.is_visible("Play Lark Mill")
 }
+
+test "the keyboard alone can find out what a mill's rosettes are for" {
+  tab = open_menu()
+  tab.press("shift+tab")
+  tab.press("enter")
+  wait(500ms)
+  expect tab.is_focused("Old Titan") and tab.has_text(css("body"), "Under 80 s")
+}
