@@ -1,5 +1,6 @@
 import test_tabs { BrowserTab, css, wait }
 import ./playing { open_game, open_menu, play_moves, reckless }
+import ./rules/mills { plans }
 import ./rules/recording { demos }
 
 with test_tabs
@@ -49,10 +50,27 @@ test "records that can't be read don't stop the game" {
   expect shown(tab) == ([], 0) and tab.is_visible("Play Lark Mill")
 }
 
-test "the keyboard alone can find out what a mill's rosettes are for" {
+test "the keyboard alone can find out which of each mill's rosettes are won" {
+  set_time_limit(2m)
   tab = open_menu()
-  tab.press("shift+tab")
-  tab.press("enter")
-  wait(500ms)
-  expect tab.is_focused("Old Titan") and tab.has_text(css("body"), "Under 80 s")
+  for plan in reverse plans {
+    tab.press("shift+tab")
+    tab.press("enter")
+    expect tab.is_focused(plan.name)
+    rosettes = [
+      ("every_tuft", "Every tuft"),
+      ("no_kinks", "No kinks"),
+      ("under_par", "Under {plan.par_seconds} s"),
+    ]
+    for (won, _) in rosettes {
+      best = `{"milliseconds":9050,"rosettes":["` + won + `"]}`
+      tab.store(:local, "records", `{"mills":{"` + plan.name + `":` + best + `}}`)
+      for (name, label) in rosettes {
+        expect tab.has_text(
+          css(".menu"),
+          if name == won { "Won: {label}" } else { "Not won: {label}" },
+        )
+      }
+    }
+  }
 }
