@@ -4,8 +4,8 @@
   width: var(--menu-width);
   display: grid;
   align-content: safe center;
-  gap: 18px;
-  padding: 24px 28px;
+  gap: clamp(10px, 10dvh - 60px, 18px);
+  padding: 16px 28px;
   overflow-y: auto;
   background: var(--ink);
 }

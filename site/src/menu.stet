@@ -2,6 +2,7 @@
 import icons { Icon }
 import ./game
 import ./records
+import ./rosettes { Rosettes }
 import ./rules/mill { Plan }
 import ./rules/mills { plans }
 import ./rules/prizes { Rosette }
@@ -29,6 +30,7 @@ pub view Menu() {
         </button>
       }
     </div>
+    <Rosettes plan={game.place.plan} won={records.best_in(game.place.plan)?.rosettes else []}/>
     <button class="primary" id="play" autofocus on.click={game.start()}>
       <Icon name={icons.play}/>"Play {game.place.plan.name}"
     </button>

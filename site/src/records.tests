@@ -65,12 +65,11 @@ test "the keyboard alone can find out which of each mill's rosettes are won" {
     for (won, _) in rosettes {
       best = `{"milliseconds":9050,"rosettes":["` + won + `"]}`
       tab.store(:local, "records", `{"mills":{"` + plan.name + `":` + best + `}}`)
-      for (name, label) in rosettes {
-        expect tab.has_text(
-          css(".menu"),
-          if name == won { "Won: {label}" } else { "Not won: {label}" },
-        )
-      }
+      expect tab.texts(css("#rosettes li")) == rosettes.map(((name, label)) => if name == won {
+        "Won: {label}"
+      } else {
+        "Not won: {label}"
+      })
     }
   }
 }

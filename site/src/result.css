@@ -17,6 +17,3 @@ li { display: flex; align-items: center; gap: 6px }
 li b { min-width: 18px; border-radius: 9px; font-size: 0.7rem; line-height: 18px; text-align: center; color: var(--ink); background: #fff3d0 }
 
 .heading { display: flex; flex-wrap: wrap; align-items: center; justify-content: space-between; gap: 8px }
-ul { display: flex; flex-wrap: wrap; gap: 6px; margin: 0; padding: 0; font-size: 0.8rem }
-ul li { gap: 4px; padding: 3px 9px; border: 1px solid #ffffff2a; border-radius: 14px; color: var(--faint) }
-ul li.won { border-color: #f4d060; color: #f4d060 }

@@ -3,8 +3,9 @@ import browser
 import icons { Icon }
 import ./draw/hank { Hank }
 import ./game
+import ./rosettes { Rosettes }
 import ./rules/escapes { Escape }
-import ./rules/prizes { Rosette, rosettes_for }
+import ./rules/prizes { rosettes_for }
 import ./rules/skein { Skein }
 import ./rules/verdict { verdict_on }
 import ./words
@@ -21,7 +22,7 @@ pub view Summary() {
       <h2>"Snapped!"</h2>
     } else {
       <h2>"Safe in the basket"</h2>
-      <Rosettes/>
+      <Rosettes plan={game.place.plan} won={rosettes_for(game.trip, game.place.plan)}/>
     }
   </div>
   <div class="caption">
@@ -59,22 +60,6 @@ pub view Summary() {
       for i, tag in @made.tags key i { <li><b>"{i + 1}"</b><span>{story(tag.escape)}</span></li> }
     </ol>
   }
-}
-
-view Rosettes() {
-  live won = rosettes_for(game.trip, game.place.plan)
-
-  <ul id="rosettes" aria-label="Rosettes">
-    for rosette in Rosette.all {
-      <li class.won={@won.has(rosette)}>
-        <Icon name={if @won.has(rosette) { icons.award } else { icons.x }}/>
-        <span class="sr-only">
-          if @won.has(rosette) { "Won: " } else { "Missed: " }
-        </span>
-        {rosette.label(game.place.plan)}
-      </li>
-    }
-  </ul>
 }
 
 fn story(escape: Escape) -> Text {
