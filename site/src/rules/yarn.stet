@@ -198,6 +198,9 @@ pub fn Yarn.wind_up(edit self, amount: Twist, limit: Twist) -> Bool {
   claim result
     == any at, before in old @stretches { @stretches[at].is_kinked() and not before.is_kinked() }
 
+  // A kink shortens the line, and no other twist changes its length.
+  claim if result { @length() < old @length() } else { @length() == old @length() }
+
   if @snap is not none { return false }
   at = @next_to_twist(limit) else return false
   if @stretches[at].twist >= limit { return false }
