@@ -1,4 +1,5 @@
 // Holding Climb in the real mills.
+import random
 import ./descent { Controls, Descent, Event }
 import ./mill { Mill }
 import ./mills { plans }
@@ -53,4 +54,52 @@ test "Climb mends the thinnest yarn in Thrift Mill" {
   expect trip.yarn.strength() == 72
   expect climbs_back(edit trip, place, 5000)
   expect (trip.yarn.unspun, trip.yarn.collected) == (460, 592)
+}
+
+// Sound yarn has 1.25 s for each meter.
+fn time_allowed(trip: Descent) -> Int { trip.yarn.length() * 25 / 2 }
+
+fn is_sound(trip: Descent) -> Bool { trip.yarn.strength() >= 180 }
+
+test "from a hang after any move of a demo, sound yarn gets back in time, and most weaker yarn does" {
+  set_time_limit(5m)
+  number = each(0..plans.size)
+  place = Mill(plans[number])
+  var demo = Descent(place), weak = 0, weak_back = 0
+  for beat in 0..demos[number].size {
+    play(edit demo, place, demos[number][beat..beat + 1])
+    var trip = copy demo
+    play(edit trip, place, hang)
+    if trip.outcome() != :underway { continue }
+    if is_sound(trip) {
+      limit = time_allowed(trip)
+      expect climbs_back(edit trip, place, limit)
+    } else {
+      weak += 1
+      if climbs_back(edit trip, place, 120_000) { weak_back += 1 }
+    }
+  }
+
+  expect weak_back * 5 >= weak * 4
+}
+
+test "so does sound yarn that has strayed from a demo" {
+  set_time_limit(2m)
+  var rng = random.new(1), climbs = 0
+  for _ in 0..200 {
+    number = rng.below(plans.size)
+    var moves: Text = demos[number][..rng.below(demos[number].size)]
+    for _ in 0..3 {
+      moves.add(["1", "2", "3", "4", "5", "6"][rng.below(6)].repeat(rng.between(1, 6)))
+    }
+
+    place = Mill(plans[number])
+    var trip = hanging_after(place, moves)
+    if trip.outcome() != :underway or not is_sound(trip) { continue }
+    limit = time_allowed(trip)
+    expect climbs_back(edit trip, place, limit)
+    climbs += 1
+  }
+
+  expect climbs > 100
 }
