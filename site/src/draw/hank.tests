@@ -125,7 +125,7 @@ fn Hank.shows_stretch(self, tab: BrowserTab, i: Size, offsets: [Vector]) -> Bool
 test "every slub and kink can be seen on a crowded skein" with test_tabs {
   set_time_limit(3m)
   (number, moves) = each(
-    (0, "222222222222222226444445555555114111111662222266666111bbb44444666668888888"),
+    (0, "222222222222222226444445555555114111111662222266666111bbb444446666688844444666664444"),
     (1, "22222444444266664222244555444444441111155466333444444311333333311111bbb44444666"),
   )
   tab = open_game(mill: plans[number].name)

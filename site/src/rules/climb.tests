@@ -61,13 +61,31 @@ fn time_allowed(trip: Descent) -> Int { trip.yarn.length() * 25 / 2 }
 
 fn is_sound(trip: Descent) -> Bool { trip.yarn.strength() >= 180 }
 
+// These two lose their way partway down, and so reach places that the demos don't.
+const stray_gale =
+  "3333311144411133331111113333379441111333133333333311133666333111133333311111333399711111"
+    + "1131111131131313111111146666666133311"
+
+const stray_titan =
+  "6666644446633331144446663333311332223333333333444444466666444444111111111444446664444333"
+    + "3312222222229977777113333222233311111333113131133333644411222222233331111336666444446633"
+    + "333333311111111"
+
 test "from a hang after any move of a demo, sound yarn gets back in time, and most weaker yarn does" {
   set_time_limit(5m)
-  number = each(0..plans.size)
+  (number, moves) = each(
+    (0, demos[0]),
+    (1, demos[1]),
+    (2, demos[2]),
+    (3, demos[3]),
+    (4, demos[4]),
+    (2, stray_gale),
+    (4, stray_titan),
+  )
   place = Mill(plans[number])
   var demo = Descent(place), weak = 0, weak_back = 0
-  for beat in 0..demos[number].size {
-    play(edit demo, place, demos[number][beat..beat + 1])
+  for beat in 0..moves.size {
+    play(edit demo, place, moves[beat..beat + 1])
     var trip = copy demo
     play(edit trip, place, hang)
     if trip.outcome() != :underway { continue }
@@ -102,4 +120,25 @@ test "so does sound yarn that has strayed from a demo" {
   }
 
   expect climbs > 100
+}
+
+test "Climb is no shield against a wild swing, which breaks the yarn at its usual strength" {
+  place = Mill(plans[0])
+  var trip = Descent(place)
+  play(edit trip, place, "bbbbbbbb554444446")
+  expect trip.outcome() == :underway
+  play(edit trip, place, each("888", "999"))
+  expect trip.outcome() == :snapped and trip.yarn.strength() == 72 and trip.pull > 72
+}
+
+test pace_percent {
+  50, 180, 0   => 100
+  89, 180, 0   => 50
+  127, 180, 0  => 2
+  128, 180, 0  => 0
+  50, 180, 300 => 50
+  89, 180, 300 => 25
+  63, 72, 0    => 2
+  64, 72, 0    => 0
+  0, 32, 0     => 100
 }

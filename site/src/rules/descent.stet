@@ -1,4 +1,5 @@
 // One trip down a mill. It moves in fixed ticks, so the same controls always give the same trip.
+import ./climb
 import ./escapes { Escape, Watch }
 import ./mill { Mill, Tuft }
 import ./route { Route }
@@ -12,12 +13,6 @@ const tuft_reach = 52.0
 
 // It's the spindle's weight that draws out the fleece, so none is let out past this much slack.
 const most_slack = 6.0
-
-// Climbing waits while the pull is near the yarn's strength, as when the spindle is wedged. Even
-// the weakest yarn may be climbed at a little over the spindle's weight, since that's how it's
-// mended.
-const climbing_limit_percent = 75
-const safe_climbing_pull = 60
 
 // `push` runs from -1 for left to 1 for right, and `pace` is how fast to let yarn out.
 pub data Controls { push: F64 = 0.0, pace: F64 = 0.0 }
@@ -147,18 +142,20 @@ pub fn Descent.step(edit self, place: Mill, controls: Controls, edit events: Lis
 }
 
 fn Descent.possible_pace(self, wanted: F64) -> F64 {
-  // Climb is held back exactly when the pull is over 60 g, and 76% of the strength or more.
-  claim if wanted < 0.0 {
-    result == if @pull > 60 and @pull * 100 >= @yarn.strength() * 76 { 0.0 } else { wanted }
+  // Climb waits exactly when the pull takes up 60% or more of the strength that's over 50 g.
+  claim if wanted == spinner.climbing_pace {
+    (result == 0.0) == (@pull > 50 and (@pull - 50) * 100 >= (@yarn.strength() - 50) * 60)
   }
 
   // No strain ever stops the player from letting out yarn, which is how to ease it.
   claim if wanted > 0.0 and @line_length() - @route.length() <= 6.0 { result == wanted }
 
   if wanted > 0.0 and @line_length() - @route.length() > most_slack { return 0.0 }
-  is_strained = @pull > safe_climbing_pull and @strain_percent() > climbing_limit_percent
-  if wanted < 0.0 and is_strained { return 0.0 }
-  wanted
+  if wanted >= 0.0 { return wanted }
+  swing = @spindle.velocity.dot(@route.direction().turned()).abs().to_int_clamped(0, 9999)
+  percent = climb.pace_percent(@pull, @yarn.strength(), swing)
+  prove if percent > 0 { 1.0 <= F64(percent) <= 100.0 }
+  wanted * F64(percent) / 100.0
 }
 
 fn Descent.swing(edit self, place: Mill, pull: F64, push: F64, edit events: List<Event>) {

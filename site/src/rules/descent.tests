@@ -142,14 +142,19 @@ test "a close call that ends in the basket counts, even if it only began on land
   expect close_for.has(0) and close_for.has(1) and close_for.size > 20
 }
 
-test "Climb is held back from 76% of the strength, but never at 60 g or less" {
+test "Climb slows for the pull and for a swing, but not for rising, and waits at 128 g on 180 g" {
   place = hall()
-  var even = Descent(place), thinnest = Descent(place)
+  var even = Descent(place)
   even.hold(place, steady_pace, 1000)
-  thinnest.hold(place, fastest_pace, 1900)
-  expect (even.yarn.strength(), thinnest.yarn.strength()) == (180, 72)
-  expect [136, 137].map(pull => Descent { ..even, pull }.possible_pace(-130.0)) == [-130.0, 0.0]
-  expect [60, 61].map(pull => Descent { ..thinnest, pull }.possible_pace(-130.0)) == [-130.0, 0.0]
+  expect even.yarn.strength() == 180
+  paces = [(50, at(0.0, -300.0)), (50, at(-300.5, 0.0)), (89, Vector {}), (128, Vector {})].map(
+    ((pull, velocity)) => Descent {
+      ..even,
+      pull,
+      spindle: Spindle { ..even.spindle, velocity },
+    }.possible_pace(-130.0)
+  )
+  expect paces == [-130.0, -65.0, -65.0, 0.0]
 }
 
 test "holding Climb under a slot that's too narrow doesn't break even yarn, and it resumes once free" {
@@ -157,14 +162,15 @@ test "holding Climb under a slot that's too narrow doesn't break even yarn, and 
   trip.hold(hall(), steady_pace, 2000)
   trip.hold(hall(), 0.0, 1000)
 
-  // The yarn runs between these rollers, and the spindle is right under them.
-  rollers = [at(-24.0, -19.0), at(24.0, -19.0)].map(offset => {
+  // The yarn runs between these rollers. The spindle starts right under them, or has a run at them.
+  height = each(19.0, 25.0, 40.0, 120.0)
+  rollers = [at(-24.0, -height), at(24.0, -height)].map(offset => {
     center = trip.spindle.position + offset
     Solid { material: :iron, from: center, to: center, radius: 14.0 }
   })
 
   trip.hold(hall(solids: rollers), climbing_pace, 5000)
-  expect trip.outcome() == :underway and trip.pull >= 137 and trip.spinner.pace == 0.0
+  expect trip.outcome() == :underway and trip.pull >= 128 and trip.spinner.pace == 0.0
   trip.hold(hall(), climbing_pace, 4000)
   expect trip.outcome() == :underway and trip.yarn.stretches.size == yarn.leader_size
 }

@@ -16,11 +16,11 @@ const paces = [0.0, steady_pace, climbing_pace, fastest_pace]
 pub const demos: List<Text> = [
   "222222222313333311111331112222233331773333333334",
   "2222222111333333311111133666111111333331111113366664444411331111133333111444311116663333",
-  "3333311144411133331111113333379441111333133333333311133666333111133333311111333399711111"
-    + "1131111131131313111111146666666133311",
+  "3333311144411133331111113333379491411333133333333311133666333111133333311111333399711111"
+    + "113111113113131311111114666696613331",
   "bbbb2222222222bbbb1116aaaa111111cc3331113ccc333cccc13bbb11111bbbb111133113cccc3331",
   "6666644446633331144446663333311332223333333333444444466666444444111111111444446664444333"
-    + "3312222222229977777113333222233311111333113131133333644411222222233331111336666444446633"
+    + "3312222222229977777779333222233311111333113131133333644411222222233331111336666444446633"
     + "333333311111111",
 ]
 

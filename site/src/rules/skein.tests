@@ -36,7 +36,7 @@ test "a close call that was followed by a rest has a tag, though the yarn snaps 
   rested = "5".repeat(160) + "bbbbbbbaaaaaa" + "5".repeat(40)
   made = Skein(played(0, rested + "99997777"))
   expect made.is_broken
-  expect made.tags.map(it => (it.escape.pull, it.escape.strength)) == [(64, 64), (64, 64), (61, 64)]
+  expect made.tags.map(it => (it.escape.pull, it.escape.strength)) == [(64, 64), (64, 64), (58, 64)]
 }
 
 test "a break that's blamed on a short hurry has thin yarn in its figures" {
