@@ -1,9 +1,9 @@
 // Coming to the end of the fleece.
 import ./advice { advice_for }
 import ./descent { Controls, Descent, Event }
-import ./mill { Mill }
+import ./mill { Mill, Plan, Storey }
 import ./mills { plans, played }
-import ./spinner { steady_pace, tick_ms }
+import ./spinner { fastest_pace, steady_pace, tick_ms }
 
 const thrift = 3
 
@@ -24,4 +24,24 @@ test "running out at a steady pace pulls no more than the 69 g that letting go d
   expect trip.spinner.pace == 0.0 and trip.yarn.unspun < 10
   expect not trip.yarn.stretches.any(it => it.is_thin())
   expect advice_for(trip, place).starts_with("Out of fleece")
+}
+
+// The greatest pull in six seconds of a bare shaft, with a key held for the first `held_ms`.
+fn greatest_pull(fleece: u16, pace: F64, held_ms: Int) -> Int {
+  shaft = Storey { name: "Shaft", machine: :loom, height: 3000.0, exit: 100.0 }
+  place = Mill(Plan { ..plans[thrift], fleece, storeys: [shaft] })
+  var trip = Descent(place), events = List<Event>(), greatest = 0
+  while trip.outcome() == :underway and trip.milliseconds() < 6000 {
+    controls = Controls { pace: if trip.milliseconds() < held_ms { pace } else { 0.0 } }
+    trip.step(place, controls, edit events)
+    greatest = max(greatest, trip.pull)
+  }
+
+  greatest
+}
+
+test "whatever the supply, running out pulls no harder than letting go" {
+  pace = each(steady_pace, fastest_pace)
+  letting_go = greatest_pull(1000, pace, 3000)
+  for fleece in 10..400 by 3 { expect greatest_pull(u16(fleece), pace, 6000) <= letting_go }
 }
