@@ -1,5 +1,5 @@
 // Turns time and spin into yarn: letting it out, climbing back up it, and twisting it.
-import ./stretch { Twist, fleece_fed_in, firm_twist, kink_twist }
+import ./stretch { Twist, even_fleece, fleece_fed_in, firm_twist, kink_twist }
 import ./yarn { Yarn }
 
 pub const tick_ms = 4
@@ -26,6 +26,11 @@ const brush_gain = 0.005
 
 // This is gentle enough for the thinnest yarn to bear a stop, if the spindle isn't swinging.
 const braking = 350.0
+
+// With less fleece than this, the line slows in time to stop where the yarn will end. It plans on
+// half the braking, since a slub can bring that end a stretch nearer.
+const low_fleece = 150
+const planned_braking = braking / 2.0
 
 const twist_every_ms = 100
 
@@ -57,11 +62,20 @@ pub fn Spinner.work(edit self, edit line: Yarn, wanted_pace: F64) -> Bool {
 
   @ms_since_draft += tick_ms
   @slow_by(@spin * share_lost_a_second * tick)
-  @ease_toward(wanted_pace.clamp(climbing_pace, fastest_pace))
+  @ease_toward(min(wanted_pace.clamp(climbing_pace, fastest_pace), @top_pace(line)))
   @held_back -= @pace * tick
   if @pace > 0.0 { @let_out(edit line) }
   if @pace < 0.0 { @climb(edit line) }
   @twist(edit line)
+}
+
+fn Spinner.top_pace(self, line: Yarn) -> F64 {
+  claim if line.unspun >= 150 { result == fastest_pace }
+
+  if line.unspun >= low_fleece { return fastest_pace }
+  still_to_spin = F64(line.unspun / even_fleece * stretch.full_length)
+  room = max(0.0, still_to_spin + @held_back - @pace * tick)
+  (2.0 * planned_braking * room).sqrt()
 }
 
 // Past a steady pace the speed builds slowly, so a short hurry thins the yarn less than a long one.
