@@ -1,4 +1,4 @@
-import test_tabs { css, wait }
+import test_tabs { BoundingBox, BrowserTab, css, wait }
 import ./playing { open_game, play_moves, reckless }
 import ./rules/recording { demos }
 
@@ -48,4 +48,47 @@ test "a landing at the height of a close call lists it, with the pull that's lef
   expect tab.is_visible("Safe in the basket") and tab.texts(css("#pull b")) == ["85 g"]
   expect tab.texts(css("#escapes span"))
     == ["Packing floor: 83 g on 90 g", "Packing floor: 85 g on 90 g"]
+}
+
+fn is_within(inner: BoundingBox, outer: BoundingBox) -> Bool {
+  outer.x <= inner.x
+    and inner.x + inner.width <= outer.x + outer.width
+    and outer.y <= inner.y
+    and inner.y + inner.height <= outer.y + outer.height
+}
+
+// The skein's ring and tags are inside its canvas, so they're in sight if all of that is.
+fn expect_in_sight(tab: BrowserTab, width: Int, height: Int) {
+  dialog = tab.bounding_box(css("dialog"))
+  expect is_within(dialog, BoundingBox { x: 0.0, y: 0.0, width: F64(width), height: F64(height) })
+  expect not tab.overflows_horizontally(css("dialog"))
+  expect is_within(tab.bounding_box(css("#skein")), tab.bounding_box(css("figure")))
+
+  // The footer lies over whatever has to be scrolled to.
+  footer = tab.bounding_box(css("dialog footer"))
+  expect is_within(footer, dialog)
+  expect tab.bounding_boxes(css("footer button")).all(it => is_within(it, footer))
+  parts = tab.bounding_boxes(css("dialog h2, #rosettes, #verdict, .caption button, #skein"))
+  for i, part in parts {
+    expect is_within(part, BoundingBox { ..dialog, height: footer.y - dialog.y })
+    expect not parts[..i].any(other => other.overlaps(part))
+  }
+}
+
+test "a landing's result is in sight on a phone's side" {
+  set_time_limit(2m)
+  tab = open_game(width: 740, height: 280)
+  play_moves(tab, demos[0], then_wait: 3s)
+  expect_in_sight(tab, 740, 280)
+  expect tab.bounding_box(css("#skein")).width > 370.0
+}
+
+test "so is a break's, and it stays in sight when the phone is turned" {
+  set_time_limit(2m)
+  tab = open_game(width: 844, height: 390)
+  play_moves(tab, reckless, then_wait: 3s)
+  expect tab.has_text(css("#verdict"), "146") and tab.count(css("#escapes li")) == 2
+  expect_in_sight(tab, 844, 390)
+  tab.resize(320, 568)
+  expect_in_sight(tab, 320, 568)
 }

@@ -1,4 +1,4 @@
-import test_tabs { BrowserTab, css }
+import test_tabs { BrowserTab, becomes_true, css }
 import ../playing { color_at, open_game, play_moves, reckless }
 import ../rules/mills { plans, played }
 import ../rules/escapes { Escape }
@@ -92,6 +92,21 @@ test "the picture has the yarn in its colors, a tag for each escape, and a ring 
   // The last stretch is a kink, whose pigtail is a ring that stands out from the yarn.
   across = (lies[52].to - lies[52].from).unit().turned()
   expect color_in_picture(tab, lies[52].point(0.5) + across * 25.5, laid) == wool.color_of(:weld)
+}
+
+test "the ring, the tags and all of the yarn are there as soon as the result opens" with test_tabs {
+  set_time_limit(2m)
+  tab = open_game()
+  play_moves(tab, reckless, then_wait: 0s)
+  expect becomes_true(3s, () => tab.is_visible("Snapped!"))
+  laid = Hank(Skein(played(0, reckless)))
+  expect color_in_picture(tab, laid.lies[34].point(0.5) + at(0.0, 14.0), laid) == mark.color
+  expect laid.tagging.spots.map(it => color_in_picture(tab, it.position() + at(7.0, 0.0), laid))
+    == [tag_color, tag_color]
+
+  // The last of the yarn is still dim, but its yellow stands out from the purple behind it.
+  last = color_in_picture(tab, laid.lies[51].point(0.3), laid)
+  expect last != wool.color_of(:weld) and last[3..5] > last[5..7]
 }
 
 test "a slub is drawn fatter than the yarn on either side of it" with test_tabs {
