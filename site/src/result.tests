@@ -92,3 +92,35 @@ test "so is a break's, and it stays in sight when the phone is turned" {
   tab.resize(320, 568)
   expect_in_sight(tab, 320, 568)
 }
+
+// These have the most buttons, the longest verdict, and a list of escapes to scroll through.
+test "any result is in sight in a window of any shape, and its skein is no speck" {
+  set_time_limit(3m)
+  (mill, moves, says) = each(
+    ("Lark Mill", demos[0], "Next mill"),
+    ("Teasel Mill", "44444666666111666", "Swing lower"),
+    ("Teasel Mill", "bbbbb55546665556666aaaa5555566444", "6Sorting loft"),
+  )
+  tab = open_game(mill: mill, width: 320, height: 568, has_touch_screen: each(false, true))
+  play_moves(tab, moves)
+  tab.set_frame_rate(2)
+  var windows: List<(Int, Int)> = [(320, 568), (320, 480), (390, 844), (520, 520), (768, 1024)]
+  for width in [568, 667, 740, 844, 1280] {
+    for height in [260, 280, 320, 390, 480, 560, 561, 800] { windows.push((width, height)) }
+  }
+
+  for (width, height) in windows {
+    tab.resize(width, height)
+    expect_in_sight(tab, width, height)
+    skein = tab.bounding_box(css("#skein"))
+    expect skein.width >= F64(width) * 0.45 or skein.height >= F64(height) * 0.35
+
+    // The rest can be scrolled to.
+    tab.scroll_by(css("dialog"), 0.0, 2000.0)
+    footer = tab.bounding_box(css("dialog footer"))
+    expect tab.bounding_boxes(css("#figures, #escapes")).all(it => it.y + it.height <= footer.y)
+    tab.scroll_by(css("dialog"), 0.0, -2000.0)
+  }
+
+  expect tab.has_text(css("dialog"), says)
+}
