@@ -63,6 +63,13 @@ dialog.result > * { margin-block: 0 }
 /* On a short screen the result scrolls, and its buttons stay in sight. */
 dialog.result footer { position: sticky; bottom: 0; margin: 0; padding: 8px 0 16px; background: inherit }
 
+/* A short, wide window has the skein beside the verdict, as large as the room over the buttons allows. */
+@media (max-height: 560px) and (orientation: landscape) {
+  dialog.result { grid-template-columns: min(58%, (100dvh - 96px) * 36 / 17) minmax(0, 1fr); gap: 6px 16px; width: min(960px, 100vw - 16px); padding: 10px 12px 0 }
+  dialog.result h2 { font-size: 1.4rem }
+  dialog.result footer { grid-column: 1 / -1; padding: 6px 0 8px }
+}
+
 /* The pause dialog takes the place of the buttons, so that the mill and its mark stay in sight. */
 dialog.paused { inset: auto 12px 12px auto; display: grid; gap: 8px; width: var(--panel-width); min-width: 0; max-width: none; margin: 0; padding: 10px }
 main:has(dialog.paused) .pads { visibility: hidden }

@@ -17,3 +17,12 @@ li { display: flex; align-items: center; gap: 6px }
 li b { min-width: 18px; border-radius: 9px; font-size: 0.7rem; line-height: 18px; text-align: center; color: var(--ink); background: #fff3d0 }
 
 .heading { display: flex; flex-wrap: wrap; align-items: center; justify-content: space-between; gap: 8px }
+
+/* Here style.css gives the dialog two columns. */
+@media (max-height: 560px) and (orientation: landscape) {
+  figure { grid-area: 1 / 1 / span 2; align-self: start }
+  .heading { align-self: end }
+  .caption { align-self: start; gap: 0 }
+  p { font-size: 0.85rem; line-height: 1.25 }
+  dl, ol { grid-column: 1 / -1 }
+}

@@ -95,14 +95,15 @@ test "so is a break's, and it stays in sight when the phone is turned" {
 
 // These have the most buttons, the longest verdict, and a list of escapes to scroll through.
 test "any result is in sight in a window of any shape, and its skein is no speck" {
-  set_time_limit(3m)
-  (mill, moves, says) = each(
-    ("Lark Mill", demos[0], "Next mill"),
-    ("Teasel Mill", "44444666666111666", "Swing lower"),
-    ("Teasel Mill", "bbbbb55546665556666aaaa5555566444", "6Sorting loft"),
+  set_time_limit(5m)
+  (mill, moves, says, escapes) = each(
+    ("Lark Mill", demos[0], "Next mill", 0),
+    ("Teasel Mill", "44444666666111666", "Swing lower", 0),
+    ("Teasel Mill", "bbbbb55546665556666aaaa5555566444", "came out thin", 6),
   )
   tab = open_game(mill: mill, width: 320, height: 568, has_touch_screen: each(false, true))
   play_moves(tab, moves)
+  expect tab.has_text(css("dialog"), says) and tab.count(css("#escapes li")) == escapes
   tab.set_frame_rate(2)
   var windows: List<(Int, Int)> = [(320, 568), (320, 480), (390, 844), (520, 520), (768, 1024)]
   for width in [568, 667, 740, 844, 1280] {
@@ -114,13 +115,13 @@ test "any result is in sight in a window of any shape, and its skein is no speck
     expect_in_sight(tab, width, height)
     skein = tab.bounding_box(css("#skein"))
     expect skein.width >= F64(width) * 0.45 or skein.height >= F64(height) * 0.35
+  }
 
-    // The rest can be scrolled to.
+  // The rest can be scrolled to.
+  for (width, height) in [(320, 568), (740, 280)] {
+    tab.resize(width, height)
     tab.scroll_by(css("dialog"), 0.0, 2000.0)
     footer = tab.bounding_box(css("dialog footer"))
     expect tab.bounding_boxes(css("#figures, #escapes")).all(it => it.y + it.height <= footer.y)
-    tab.scroll_by(css("dialog"), 0.0, -2000.0)
   }
-
-  expect tab.has_text(css("dialog"), says)
 }

@@ -88,7 +88,8 @@ pub fn Hank.new(made: Skein) -> Hank {
 
 fn Hank.scale(self) -> F64 { min(1.5, height / 2.0 / F64(@tagging.half_height)) }
 
-// `wound` runs from 0 to 1 as the yarn is wound on, and the tags are tied on at the end.
+// `wound` runs from 0 to 1 as the yarn is wound on. The result hides the mill's own mark, so the
+// ring and the tags are there from the start, on yarn that's dim until it has been wound.
 pub fn Hank.draw(self, pen: Pen, title: Str, detail: Str, wound: F64) {
   box(pen, 0.0, 0.0, width, height, "#171020")
   glow(pen, at(width, height) / 2.0, width * 0.55, "150 90 130", 0.36)
@@ -96,8 +97,14 @@ pub fn Hank.draw(self, pen: Pen, title: Str, detail: Str, wound: F64) {
   pen.translate(width / 2.0, height / 2.0)
   pen.scale(@scale(), @scale())
   draw_frame(pen, peg_offset(@lies.size), title, detail)
+  if wound < 1.0 {
+    pen.global_alpha = 0.4
+    draw_yarn(pen, @made, @lies)
+    pen.global_alpha = 1
+  }
+
   draw_yarn(pen, @made, @lies[..(F64(@lies.size) * wound).to_int_clamped(0, @lies.size)])
-  if wound >= 1.0 { @draw_marks(pen) }
+  @draw_marks(pen)
   pen.restore()
 }
 
