@@ -172,3 +172,9 @@ test "resting the pointer on a tool shows its key" {
   wait(500ms)
   expect tab.has_text(role(:tooltip), "Restart") and tab.texts(css("[role=tooltip] kbd")) == ["R"]
 }
+
+test "on the narrowest phone, the pull's caption stays in its own gauge" {
+  tab = open_game(width: 320, height: 568)
+  hold(tab, "down", 1s)
+  expect not tab.overflows_horizontally(css("#pull, #pull small"))
+}
