@@ -178,3 +178,21 @@ test "on the narrowest phone, the pull's caption stays in its own gauge" {
   hold(tab, "down", 1s)
   expect not tab.overflows_horizontally(css("#pull, #pull small"))
 }
+
+// After this much of the demo, the fleece's caption has a figure of four digits on either side.
+test "in any narrow window, each caption stays in its own gauge, apart from the next" {
+  set_time_limit(2m)
+  tab = open_game(width: 320, height: 568)
+  play_moves(tab, demos[0][..44], then_wait: 0s)
+  tab.press("p")
+  expect gauge(tab, "fleece")[1].size == "1000 of 1000 spun".size
+  for width in 320..=480 by 8 {
+    tab.resize(width, 568)
+    expect not tab.overflows_horizontally(css(".gauges, .gauge, .gauge small, .progress dd"))
+    captions = tab.bounding_boxes(css(".gauge small"))
+    for i in 1..captions.size {
+      expect captions[i].x - captions[i - 1].x - captions[i - 1].width >= 10.0
+      expect captions[i].y == captions[0].y
+    }
+  }
+}
