@@ -27,11 +27,11 @@ small { grid-column: 1 / -1; font-size: 0.75rem; line-height: 1.2; color: var(--
 dd { margin: 0; font-weight: 600; white-space: nowrap }
 
 @media (max-aspect-ratio: 39/25) {
-  .gauges { grid-template-columns: repeat(3, minmax(0, 1fr)); gap: 12px }
+  .gauges { grid-template-columns: repeat(3, minmax(0, 1fr)); align-items: start; gap: 12px }
   .progress { display: flex; gap: 0; font-size: 0.85rem; line-height: 1.2 }
   .progress > div { display: block; min-width: 54px }
   b { font-size: 1rem }
-  small { font-size: 0.68rem }
+  small { font-size: 0.68rem; white-space: normal }
 }
 
 @media (max-width: 359px) { .progress > div { min-width: 49px } }

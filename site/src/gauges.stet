@@ -27,12 +27,12 @@ view Pull() {
 
   <div class="gauge" id="pull" class.alarm={game.trip.strain_percent() >= narrow_percent}>
     <h2>"Pull"</h2>
-    <b>"{@pull} g"</b>
+    <b>{words.grams(@pull)}</b>
     <div class="bar">
       <div class="fill" style.width="{min(@pull, pull_scale) * 100 / pull_scale}%"></div>
       <div class="beyond" style.left="{@strength * 100 / pull_scale}%"></div>
     </div>
-    <small>"Weakest holds {@strength} g"</small>
+    <small>"Weakest holds {words.grams(@strength)}"</small>
   </div>
 }
 

@@ -18,7 +18,7 @@ test "a slower landing adds its rosettes but keeps the best time, even after a r
     `{"mills":{"Lark Mill":{"milliseconds":9050,"rosettes":["under_par"]}}}`,
   )
   play_moves(tab, demos[0])
-  expect tab.count(css("#rosettes .won")) == 3 and tab.has_text(css("#rosettes"), "Under 20 s")
+  expect tab.count(css("#rosettes .won")) == 3 and tab.has_text(css("#rosettes"), "Under 20\u{a0}s")
   tab.reload()
   expect shown(tab) == (["9.0 s"], 3)
 }

@@ -64,7 +64,8 @@ pub view Summary() {
 
 fn story(escape: Escape) -> Text {
   unpicked = if escape.is_unpicked { ", since unpicked" } else { "" }
-  "{game.place.rooms[escape.room].storey.name}: {escape.pull} g on {escape.strength} g{unpicked}"
+  room = game.place.rooms[escape.room].storey.name
+  "{room}: {words.grams(escape.pull)} on {words.grams(escape.strength)}{unpicked}"
 }
 
 fn wind_on(canvas: HTMLCanvasElement) {

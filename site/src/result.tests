@@ -91,6 +91,8 @@ test "so is a break's, and it stays in sight when the phone is turned" {
   expect_in_sight(tab, 844, 390)
   tab.resize(320, 568)
   expect_in_sight(tab, 320, 568)
+  expect tab.has_text(css("#verdict"), "3.4\u{a0}m")
+  expect tab.has_text(css("#escapes"), "68\u{a0}g on 72\u{a0}g")
 }
 
 // These have the most buttons, the longest verdict, and a list of escapes to scroll through.

@@ -27,7 +27,7 @@ test "the mark is on the thin stretch, and says how far off it is when it's out 
   expect placement(point, near).position == at(422.0, 390.0)
   expect caption(trip, placement(point, near)) == "Weakest · 108 g"
   far = Camera { ..near, focus: point + at(0.0, 625.0) }
-  expect caption(trip, placement(point, far)) == "Weakest · 108 g · 2.5 m up"
+  expect caption(trip, placement(point, far)) == "Weakest · 108 g · 2.5\u{a0}m up"
 }
 
 test "the tag never covers the mark, even on a narrow phone" {

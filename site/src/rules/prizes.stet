@@ -1,5 +1,6 @@
 // What a landing wins, and the best that has been done in each mill.
 import json { Json }
+import ../words
 import ./descent { Descent }
 import ./mill { Plan }
 
@@ -10,7 +11,7 @@ pub fn Rosette.label(self, plan: Plan) -> Text {
   match self {
     :every_tuft => "Every tuft"
     :no_kinks => "No kinks"
-    :under_par => "Under {plan.par_seconds} s"
+    :under_par => "Under {plan.par_seconds}{words.tie}s"
   }
 }
 

@@ -16,7 +16,8 @@ pub fn verdict_on(trip: Descent) -> Text {
   // It gives the pull on the gauge, and the stretch that snapped.
   claim if trip.yarn.snap is some(snap) {
     result.starts_with(
-      "A pull of {trip.pull} g broke a stretch that held {stretches[snap.at].strength()} g, "
+      "A pull of {trip.pull}\u{a0}g broke a stretch that held "
+        + "{stretches[snap.at].strength()}\u{a0}g, "
         + "{words.meters(trip.yarn.length_before(snap.at))} from the hook."
     )
   }
@@ -26,14 +27,14 @@ pub fn verdict_on(trip: Descent) -> Text {
       result
         == "The ring marks the weakest stretch, "
           + "{words.meters(trip.yarn.length_before(at))} from the hook. "
-          + "It holds {stretches[at].strength()} g."
+          + "It holds {stretches[at].strength()}\u{a0}g."
     }
   }
 
   made = Skein(trip)
   line = trip.yarn
   place = "{words.meters(line.length_before(made.weakest))} from the hook"
-  snap = line.snap
-    else return "The ring marks the weakest stretch, {place}. It holds {line.strength()} g."
-  "A pull of {snap.pull} g broke a stretch that held {line.strength()} g, {place}. {lesson(made.fault())}"
+  strength = words.grams(line.strength())
+  snap = line.snap else return "The ring marks the weakest stretch, {place}. It holds {strength}."
+  "A pull of {words.grams(snap.pull)} broke a stretch that held {strength}, {place}. {lesson(made.fault())}"
 }
