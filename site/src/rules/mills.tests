@@ -58,3 +58,28 @@ test "wild play in any mill leaves the spindle indoors, and the yarn clear of ev
     )
   }
 }
+
+// These figures were taken before yarn could be repaired. Each is a sum over 100 wild descents.
+test "a descent without repairs plays as it always has" {
+  set_time_limit(2m)
+  var rng = random.new(7), trips = List<Descent>()
+  for _ in 0..100 {
+    number = rng.below(plans.size)
+    var moves: Text = recording.demos[number][..rng.below(recording.demos[number].size)]
+    for _ in 0..10 {
+      moves.add(["1", "3", "4", "6", "7", "9", "a", "c"][rng.below(8)].repeat(rng.between(1, 7)))
+    }
+
+    trips.push(played(number, moves))
+  }
+
+  expect [
+    trips.count(it => it.outcome() == :snapped),
+    trips.sum(it => it.ticks),
+    trips.sum(it => it.pull),
+    trips.sum(it => it.yarn.unspun),
+    trips.sum(it => it.yarn.stretches.sum(made => made.twist)),
+    trips.sum(it => it.watch.escapes.size),
+    trips.sum(it => it.spindle.position.x.to_int_clamped(0, 9999)),
+  ] == [26, 564_627, 4385, 59_586, 1_005_278, 51, 37_335]
+}
