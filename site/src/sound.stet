@@ -28,6 +28,7 @@ pub fn react(event: Event, trip: Descent) {
       tone(:triangle, 180.0 + 5.0 * trip.spinner.spin, 0.08, 0.05, slide: 1.2)
     }
     :kinked => tone(:square, 520.0, 0.06, 0.02, slide: 1.8)
+    :darned => tone(:triangle, 660.0, 0.07, 0.07, slide: 1.3)
     :escaped(_) => tone(:sine, 700.0, 0.45, 0.08, slide: 0.5)
     :landed => chime([scale[0], scale[2], scale[4], scale[5], scale[2] * 2.0])
     :snapped => {

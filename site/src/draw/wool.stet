@@ -14,6 +14,7 @@ pub table color_of(dye: Dye) -> Str {
   :heather => "#cda2e6"
 }
 
+pub const stitch_color = "#19c2b4"
 const shadow = "rgb(50 25 40 / 0.36)"
 
 // Where a stretch lies. `bend` is how far its middle is from the straight line between its ends.

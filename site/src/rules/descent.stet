@@ -14,10 +14,16 @@ const tuft_reach = 52.0
 // It's the spindle's weight that draws out the fleece, so none is let out past this much slack.
 const most_slack = 6.0
 
-// `push` runs from -1 for left to 1 for right, and `pace` is how fast to let yarn out.
-pub data Controls { push: F64 = 0.0, pace: F64 = 0.0 }
+// Darn has to be held this long for each stretch.
+const darning_ms = 200
 
-pub type Event = gathered(Tuft) | brushed(Vector) | kinked | escaped(Escape) | landed | snapped
+// `push` runs from -1 for left to 1 for right, and `pace` is how fast to let yarn out.
+pub data Controls { push: F64 = 0.0, pace: F64 = 0.0, is_darning: Bool = false }
+
+pub type Event = gathered(Tuft) | brushed(Vector) | kinked | darned | escaped(Escape) | landed | snapped
+
+// Why the marked stretch can't be darned.
+pub type Hindrance = no_need | low_spin | too_little_fleece
 
 pub type Outcome = underway | landed | snapped
 
@@ -33,6 +39,8 @@ pub type Descent {
   pub readonly pull: Int = spindle.weight,
   pub readonly ticks: Size = 0,
   is_in_basket: Bool = false,
+  // How long Darn has been held without a break.
+  ms_darning: Size = 0,
 }
   // Fleece is only ever collected from a tuft, and a tuft only ever goes by being collected.
   claim every method { @all_fleece() == old @all_fleece() }
@@ -75,6 +83,20 @@ pub fn Descent.seconds(self) -> F64 { F64(@ticks) * tick }
 pub fn Descent.line_length(self) -> F64 { @spinner.line_length(@yarn) }
 pub fn Descent.strain_percent(self) -> Int { @pull * 100 / @yarn.strength() }
 
+// The first reason that applies, or none if the marked stretch can be darned.
+pub fn Descent.hindrance(self) -> Hindrance? {
+  spec worn = @yarn.marked()
+  claim (result == :no_need) == (worn.fleece >= 10 and worn.twist >= 40)
+  claim (result == :low_spin) == (result != :no_need and @spinner.spin < 40.0)
+  claim (result == :too_little_fleece)
+    == (result != :no_need and result != :low_spin and worn.fleece + @yarn.unspun < 10)
+
+  marked = @yarn.marked()
+  if not marked.needs_darning() { return :no_need }
+  if @spinner.spin < spinner.low_spin { return :low_spin }
+  if marked.darning_cost() > @yarn.unspun { :too_little_fleece } else { none }
+}
+
 // Moves on by one tick, and adds what happened to `events`.
 pub fn Descent.step(edit self, place: Mill, controls: Controls, edit events: List<Event>) {
   // The yarn breaks exactly when the pull is too much for some stretch of it.
@@ -84,8 +106,21 @@ pub fn Descent.step(edit self, place: Mill, controls: Controls, edit events: Lis
 
   claim if old @outcome() != :underway { identical(self, old self) }
 
-  // The yarn that was spun is the yarn that's trusted later, and only climbing takes any away.
-  claim yarn.is_same_yarn(old @yarn.stretches, @yarn.stretches)
+  // Each full 200 ms of an unbroken hold darns the stretch that's marked then, if nothing hinders.
+  claim if old @outcome() == :underway {
+    @ms_darning == if controls.is_darning { old @ms_darning + 4 } else { 0 }
+  }
+
+  spec darns = old @outcome() == :underway
+    and controls.is_darning
+    and (old @ms_darning + 4) % 200 == 0
+    and (old self).hindrance() is none
+  claim if darns {
+    yarn.is_same_yarn(yarn.with_darn(old @yarn.stretches, (old @yarn).weakest()), @yarn.stretches)
+  }
+
+  // Otherwise the yarn that was spun is the yarn that's trusted later. Only climbing takes any away.
+  claim if not darns { yarn.is_same_yarn(old @yarn.stretches, @yarn.stretches) }
   claim if @yarn.stretches.size < old @yarn.stretches.size { @spinner.pace < 0.0 }
 
   // A break is reported once, as it happens.
@@ -120,6 +155,7 @@ pub fn Descent.step(edit self, place: Mill, controls: Controls, edit events: Lis
 
   if @outcome() != :underway { return }
   @ticks += 1
+  if @darn(controls.is_darning) { events.push(:darned) }
   if @spinner.work(edit @yarn, @possible_pace(controls.pace)) { events.push(:kinked) }
   @watch.note_size(@yarn.stretches.size)
   pull = @spindle.pull(@route, @line_length(), @spinner.pace)
@@ -139,6 +175,12 @@ pub fn Descent.step(edit self, place: Mill, controls: Controls, edit events: Lis
 
   // Landing takes the weight off the yarn, which ends any close call.
   if @is_in_basket and @watch.end_close_call() is some(escape) { events.push(:escaped(escape)) }
+}
+
+// Times a hold of Darn for one tick, and returns whether that darned a stretch.
+fn Descent.darn(edit self, is_held: Bool) -> Bool {
+  @ms_darning = if is_held { @ms_darning + spinner.tick_ms } else { 0 }
+  is_held and @ms_darning % darning_ms == 0 and @hindrance() is none and @yarn.darn()
 }
 
 fn Descent.possible_pace(self, wanted: F64) -> F64 {

@@ -17,7 +17,7 @@ pub type Fleece = Int where 4 <= it <= 18
 pub type Twist = Int where 0 <= it <= 200
 pub type Dye = cream | madder | weld | woad | moss | heather
 
-pub data Stretch { fleece: Fleece, twist: Twist, dye: Dye = :cream }
+pub data Stretch { fleece: Fleece, twist: Twist, dye: Dye = :cream, is_darned: Bool = false }
 
 // The greatest pull that the stretch can bear, in grams.
 pub fn Stretch.strength(self) -> Int {
@@ -37,6 +37,30 @@ pub fn Stretch.is_kinked(self) -> Bool { @twist >= kink_twist }
 pub fn Stretch.is_loose(self) -> Bool { @twist < firm_twist }
 pub fn Stretch.is_slub(self) -> Bool { @fleece >= slub_fleece }
 pub fn Stretch.is_thin(self) -> Bool { @fleece < even_fleece }
+
+// The stretch as a darn leaves it. One that's neither thin nor loose has nothing to darn.
+pub fn Stretch.darned(self) -> Stretch {
+  claim if @fleece >= 10 and @twist >= 40 { result == self }
+  claim if @fleece < 10 or @twist < 40 {
+    result == Stretch { ..self, fleece: max(@fleece, 10), twist: max(@twist, 40), is_darned: true }
+  }
+
+  // A darn never weakens a stretch, moves the yarn below it, or leaves it weaker than even yarn.
+  claim result.strength() >= max(@strength(), 180) and result.length() == @length()
+
+  if not @needs_darning() { return self }
+  Stretch {
+    ..self,
+    fleece: max(@fleece, even_fleece),
+    twist: max(@twist, firm_twist),
+    is_darned: true,
+  }
+}
+
+pub fn Stretch.needs_darning(self) -> Bool { @is_thin() or @is_loose() }
+
+// How much fleece a darn would take.
+pub fn Stretch.darning_cost(self) -> Int { @darned().fleece - @fleece }
 
 // Fleece keeps feeding in while a stretch is let out, so a hurried one is thin, and a pause leaves
 // a slub.

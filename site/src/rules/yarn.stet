@@ -27,22 +27,28 @@ pub type Yarn {
     is_marked(@stretches, snap.at) and snap.pull > @stretches[snap.at].strength()
   }
   claim @stretches.size >= leader_size
-  // Whatever is done to the yarn, it's still the yarn that the player spun.
-  claim every method { is_same_yarn(old @stretches, @stretches) }
+  // Whatever is done to the yarn, short of a repair, it's still the yarn that the player spun.
+  claim every method except [darn] { is_same_yarn(old @stretches, @stretches) }
   // Broken yarn stays as it broke.
   claim every method {
     if old @snap is not none { @stretches == old @stretches and @snap == old @snap }
   }
 
 // At most one stretch has come or gone, at the spindle's end. All the others keep their place,
-// their fleece and their color, and none has lost any twist or strength.
+// their fleece, their color and their repairs, and none has lost any twist or strength.
 pub spec fn is_same_yarn(before: [Stretch], after: [Stretch]) -> Bool {
   before.size - 1 <= after.size <= before.size + 1 and every at in 0..min(before.size, after.size) {
     after[at].fleece == before[at].fleece
       and after[at].dye == before[at].dye
+      and after[at].is_darned == before[at].is_darned
       and after[at].twist >= before[at].twist
       and after[at].strength() >= before[at].strength()
   }
+}
+
+// The same stretches, with just this one darned.
+pub spec fn with_darn(stretches: [Stretch], at: Int) -> [Stretch] {
+  stretches[..at] + [stretches[at].darned()] + stretches[at + 1..]
 }
 
 pub spec fn is_weakest(stretches: [Stretch], at: Int) -> Bool {
@@ -91,6 +97,8 @@ pub fn Yarn.weakest(self) -> Size {
 
   found
 }
+
+pub fn Yarn.marked(self) -> Stretch { @stretches[@weakest()] }
 
 // The greatest pull that the whole yarn can bear, in grams.
 pub fn Yarn.strength(self) -> Int {
@@ -165,6 +173,28 @@ pub fn Yarn.unpick(edit self) -> Stretch? {
   newest = try @stretches.pop()
   @unspun += newest.fleece
   newest
+}
+
+// Darns the marked stretch, and returns false if it doesn't need it or that can't be paid for.
+pub fn Yarn.darn(edit self) -> Bool {
+  spec before = (old self).marked()
+  spec cost = max(0, 10 - before.fleece)
+  claim result
+    == (old @snap is none and (before.fleece < 10 or before.twist < 40) and cost <= old @unspun)
+  claim if not result { identical(self, old self) }
+  claim @collected == old @collected and @snap == old @snap
+
+  // The marked stretch alone changes, and the supply pays for just what even yarn needs.
+  claim if result {
+    @stretches == with_darn(old @stretches, (old self).weakest()) and @unspun == old @unspun - cost
+  }
+
+  at = @weakest()
+  worn = copy @stretches[at]
+  if @snap is not none or not worn.needs_darning() or worn.darning_cost() > @unspun { return false }
+  @stretches[at] = worn.darned()
+  @unspun -= worn.darning_cost()
+  true
 }
 
 // Adds a little twist near the spindle, but takes no stretch past `limit`. Returns whether that

@@ -61,6 +61,7 @@ test "broken yarn stays as it broke" {
   made.bear(200)
   broken = copy made
   expect not made.draft(4, 0) and made.unpick() is none and not made.wind_up(50, 200)
+  expect not made.darn()
   made.bear(300)
   expect made == broken
 }
@@ -68,4 +69,14 @@ test "broken yarn stays as it broke" {
 test "a kink counts as three centimeters of the way from the hook" {
   made = yarn_of([10, 10, 10], twist: 150)
   expect [0, 12, 14].map(at => made.length_before(at)) == [0, 120, 126]
+}
+
+test "a darn mends a thin, loose stretch in its own color, and leaves a slub or a kink as it is" {
+  (fleece, twist, after) = each((4, 10, (10, 40)), (16, 0, (16, 40)), (9, 150, (10, 150)))
+  var made = Yarn(0)
+  made.gather(100, :woad)
+  expect made.draft(fleece, twist) and made.darn() and not made.darn()
+  expect made.stretches[12]
+    == Stretch { fleece: after.0, twist: after.1, dye: :woad, is_darned: true }
+  expect made.unspun == 100 - after.0
 }
