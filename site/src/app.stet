@@ -28,7 +28,7 @@ view Page() {
 }
 
 view Panels() {
-  live advice = advice_for(game.trip, game.place)
+  live advice = advice_for(game.trip, game.place, is_darning: controls.wanted.is_darning)
 
   <div class="panel left"><Gauges/></div>
   <div class="panel right">

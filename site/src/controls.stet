@@ -2,15 +2,16 @@
 import ./rules/descent { Controls }
 import ./rules/spinner { climbing_pace, fastest_pace, steady_pace }
 
-pub type Control = left | right | climb | let_out | hurry
+pub type Control = left | right | climb | let_out | hurry | darn
 
-// Keys go by their place on the keyboard, so WASD works in any layout.
+// Keys go by their place on the keyboard, so WASD and E work in any layout.
 table control_for(code: Str) -> Control? {
   "ArrowLeft" or "KeyA"  => :left
   "ArrowRight" or "KeyD" => :right
   "ArrowUp" or "KeyW"    => :climb
   "ArrowDown" or "KeyS"  => :let_out
   "Space"                => :hurry
+  "KeyE"                 => :darn
   else                   => none
 }
 
@@ -36,7 +37,10 @@ var keys = Map<Text, Control>()
 // Each finger or mouse that's on one of the buttons, by its pointer's id.
 var pointers = Map<Int, Control>()
 
-pub live wanted = Controls { push: push(), pace: pace() }
+// A hold of Darn can be broken and taken up again between two frames, where no tick would see it.
+var is_darn_broken = false
+
+pub live wanted = Controls { push: push(), pace: pace(), is_darning: is_darning() }
 
 pub fn is_held(control: Control) -> Bool {
   @keys.any((_, held) => held == control) or @pointers.any((_, held) => held == control)
@@ -46,23 +50,36 @@ fn push() -> F64 {
   (if is_held(:right) { 1.0 } else { 0.0 }) - (if is_held(:left) { 1.0 } else { 0.0 })
 }
 
-// If several are held, Climb wins, and Hurry speeds up Let out.
+fn is_darning() -> Bool { is_held(:darn) and not is_held(:climb) }
+
+// If several are held, Climb wins, Darn stops the line, and Hurry speeds up Let out.
 fn pace() -> F64 {
   if is_held(:climb) { return climbing_pace }
+  if is_held(:darn) { return 0.0 }
   if is_held(:hurry) { return fastest_pace }
   if is_held(:let_out) { steady_pace } else { 0.0 }
+}
+
+// Whether a hold of Darn has been broken since this was last asked.
+pub fn take_darn_break() -> Bool { replace(edit @is_darn_broken, false) }
+
+fn note_press(control: Control) {
+  if control == :climb or not is_held(:darn) { @is_darn_broken = true }
 }
 
 pub fn press_key(event: KeyEvent) {
   control = control_for(event.code) else return
   event.prevent_default()
+  note_press(control)
   @keys[event.code] = control
 }
 
 pub fn release_key(event: KeyEvent) { _ = @keys.swap_remove(event.code) }
 
 pub fn press_button(event: PointerEvent, control: Control) {
-  if event.button == 0 { @pointers[event.id] = control }
+  if event.button != 0 { return }
+  note_press(control)
+  @pointers[event.id] = control
 }
 
 pub fn release_button(event: PointerEvent) { _ = @pointers.swap_remove(event.id) }

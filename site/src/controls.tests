@@ -43,3 +43,7 @@ test "each command has one key in any layout, unless its letter steers" {
   expect Layout.russian.commands() == ["к", "з", "ь"]
   expect Layout.colemak.commands() == ["", "p", "m"]
 }
+
+test "Darn goes by its place, whatever that key types" {
+  expect control_for("KeyE") == :darn and control_for("KeyK") is none
+}

@@ -100,6 +100,7 @@ fn advance(milliseconds: F64) {
   if @phase == :ready and controls.wanted != Controls {} { @phase = :playing }
   if @phase == :ready { return }
 
+  if controls.take_darn_break() { @trip.break_off_darning() }
   @owed_ms += milliseconds
   while @owed_ms >= F64(tick_ms) {
     @owed_ms -= F64(tick_ms)

@@ -1,7 +1,6 @@
 .swing, .pace { position: absolute; bottom: 12px; width: var(--panel-width); display: grid; grid-template-columns: 1fr 1fr; gap: 6px }
 .swing { left: 12px }
 .pace { right: 12px }
-.pace button:last-child { grid-column: 1 / -1 }
 
 button {
   display: grid;
@@ -37,6 +36,12 @@ kbd { margin-top: 2px; font-size: 0.7rem; color: inherit; border-color: #8888; b
   .pads { grid-area: pads; display: flex; justify-content: space-between; gap: 16px; padding: 8px }
   .swing, .pace { position: static; width: auto; display: flex }
   .swing { flex: 0 1 200px }
-  .pace { flex: 0 1 300px }
+  .pace { flex: 0 1 406px }
   button { flex: 1; background: #2b2138 }
+}
+
+/* The smallest phones need the gaps' room, to keep six buttons as wide as a finger. */
+@media (max-width: 399px) and (max-aspect-ratio: 39/25) {
+  .pads { gap: 8px; padding-inline: 4px }
+  .swing, .pace { gap: 3px }
 }

@@ -12,6 +12,7 @@ pub view Pads() {
       <Pad control={:climb} label="Climb" shortcut="↑"><Icon name={icons.arrow_up}/></Pad>
       <Pad control={:let_out} label="Let out" shortcut="↓"><Icon name={icons.arrow_down}/></Pad>
       <Pad control={:hurry} label="Hurry" shortcut="Space"><Icon name={icons.chevrons_down}/></Pad>
+      <Pad control={:darn} label="Darn" shortcut="E"><Icon name={icons.hash}/></Pad>
     </div>
   </div>
 }

@@ -1,5 +1,6 @@
 import test_tabs { BrowserTab, css, wait }
-import ./playing { open_game, open_menu }
+import ./playing { hold, open_game, open_menu, play_moves }
+import ./rules/darning { hurried }
 
 with test_tabs
 
@@ -76,4 +77,92 @@ test "Climb wins over Hurry and Let out, and Hurry wins over Let out" {
 
   // A steady pace would have made a meter.
   expect tab.texts(css("#length")) == ["2.5 m"]
+}
+
+fn unspun(tab: BrowserTab) -> Text { tab.texts(css("#fleece b")).join("") }
+
+// The weakest stretches have 4 units each, so each of the first darns takes 6.
+fn open_hurried(has_touch_screen: Bool = false) -> BrowserTab {
+  tab = open_game(mill: "Thrift Mill", has_touch_screen: has_touch_screen)
+  play_moves(tab, hurried, then_wait: 0s)
+  expect unspun(tab) == "218"
+  tab
+}
+
+test "E darns while it's held, but short presses don't" {
+  set_time_limit(2m)
+  tab = open_hurried()
+  for _ in 0..5 {
+    hold(tab, "e", 160ms)
+    wait(40ms)
+  }
+
+  expect unspun(tab) == "218"
+  hold(tab, "e", 1100ms)
+  expect unspun(tab) == "188"
+  tab.key_down("e")
+  wait(10s)
+  expect unspun(tab) == "50" and tab.texts(css("#pull small")) == ["Weakest holds 180 g"]
+  expect tab.has_text(css(".advice"), "Nothing needs darning")
+  tab.key_up("e")
+  expect tab.has_text(css(".advice"), "Hurry in short bursts")
+}
+
+test "a hold of Darn is broken by even the shortest release, Climb or pause, but not by a repeat" {
+  set_time_limit(2m)
+  tab = open_hurried()
+  hold(tab, "e", 160ms)
+  tab.key_down("e")
+  wait(160ms)
+  tab.press("up")
+  wait(160ms)
+  for _ in 0..2 { tab.press("p") }
+  tab.key_up("e")
+  tab.key_down("e")
+  wait(160ms)
+  expect unspun(tab) == "218"
+  tab.key_repeat("e")
+  tab.press("left")
+  wait(40ms)
+  expect unspun(tab) == "212"
+}
+
+test "Climb wins over Darn, and Darn wins over Hurry and Let out" {
+  set_time_limit(2m)
+  tab = open_hurried()
+  length = tab.texts(css("#length"))
+  for key in ["e", "space", "down"] { tab.key_down(key) }
+  wait(1100ms)
+  expect tab.texts(css("#length")) == length and unspun(tab) == "188"
+  tab.key_down("up")
+  wait(1s)
+  expect tab.texts(css("#length")) != length and not tab.has_text(css(".advice"), "Darning")
+  expect tab.texts(css("#pull small")) == ["Weakest holds 72 g"]
+}
+
+test "on any screen, six buttons are a finger wide, and Darn works together with Swing" {
+  set_time_limit(2m)
+  tab = open_hurried(has_touch_screen: true)
+  for i, (width, height) in [(320, 480), (320, 568), (568, 260), (844, 390), (1280, 800)] {
+    tab.resize(width, height)
+    boxes = tab.bounding_boxes(css(".pads button"))
+    expect boxes.size == 6 and not tab.overflows_horizontally(css(".pads button"))
+    for j, box in boxes {
+      expect box.width >= 44.0 and box.height >= 44.0
+      expect box.x >= 0.0 and box.x + box.width <= F64(width) and box.y + box.height <= F64(height)
+      expect not boxes[..j].any(other => other.overlaps(box))
+    }
+
+    for label in ["Swing left", "Swing right", "Climb", "Let out", "Hurry", "Darn"] {
+      tab.finger_down(label, 22.0, 22.0)
+      expect pressed(tab) == [label]
+      tab.finger_up()
+    }
+
+    tab.finger_down("Swing left", 22.0, 22.0)
+    tab.finger_down("Darn", 22.0, 22.0, finger: 2)
+    wait(240ms)
+    expect pressed(tab) == ["Swing left", "Darn"] and unspun(tab) == "{212 - 6 * i}"
+    tab.cancel_touch()
+  }
 }

@@ -184,7 +184,8 @@ test "in a window of any shape, only the advice lies over the mill, even in a pa
   tab.set_frame_rate(5)
   for (width, height, margin) in [
     (320, 568, 0.0), (768, 1024, 0.0), (780, 500, 0.0), (781, 500, 200.0), (568, 320, 170.4),
-    (440, 280, 132.0), (640, 360, 192.0), (1920, 1080, 200.0),
+    (440, 280, 132.0), (640, 360, 192.0), (1920, 1080, 200.0), (320, 480, 0.0), (568, 260, 170.4),
+    (844, 390, 200.0), (1280, 800, 200.0),
   ] {
     tab.resize(width, height)
     stage = tab.bounding_box(css("#stage"))

@@ -97,6 +97,8 @@ pub fn Descent.hindrance(self) -> Hindrance? {
   if marked.darning_cost() > @yarn.unspun { :too_little_fleece } else { none }
 }
 
+pub fn Descent.break_off_darning(edit self) { @ms_darning = 0 }
+
 // Moves on by one tick, and adds what happened to `events`.
 pub fn Descent.step(edit self, place: Mill, controls: Controls, edit events: List<Event>) {
   // The yarn breaks exactly when the pull is too much for some stretch of it.
