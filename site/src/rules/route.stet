@@ -43,6 +43,12 @@ fn Leg.point_at(self, distance: F64) -> Vector {
   @departure() + toward(@heading_out) * (along - @curve())
 }
 
+fn Leg.cut_at(edit self, distance: F64) {
+  along = distance - @start
+  if along < @curve() and @radius != 0.0 { @heading_out = @heading_in + along / @radius }
+  @span = max(0.0, along - @curve())
+}
+
 // The legs that are held lie between two pegs. The free one ends at the spindle.
 pub type Route { held: List<Leg>, free: Leg }
 
@@ -58,6 +64,9 @@ pub fn Route.pegs_caught(self) -> Size { @held.size }
 
 // Where the spindle swings from.
 pub fn Route.pivot(self) -> Vector { @free.departure() }
+
+// How far across the mill the spindle would be, if it hung straight down from its last peg.
+pub fn Route.plumb_x(self) -> F64 { @free.center.x + @free.radius }
 
 // The way from the pivot to the spindle.
 pub fn Route.direction(self) -> Vector { toward(@free.heading_out) }
@@ -84,6 +93,16 @@ pub fn Route.follow(edit self, spindle: Vector, pegs: [Peg]) {
       return
     }
   }
+}
+
+// Ends the route where it first comes down to this height, and returns that point.
+pub fn Route.cut_at_height(edit self, y: F64) -> Vector {
+  var distance = 0.0
+  while distance < @length() and @point_at(distance).y < y { distance += 1.0 }
+  end = @point_at(distance)
+  while distance < @free.start { @free = @held.pop() else break }
+  @free.cut_at(distance)
+  end
 }
 
 fn Route.catch_on(edit self, peg: Peg) {

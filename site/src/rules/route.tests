@@ -49,3 +49,19 @@ test "yarn goes round both ends of a board, and catches only once where two pegs
   expect route.length().is_near(300.0 + 5.0 * pi + 100.0, 0.05)
   expect route.pegs_caught() <= 2
 }
+
+test "a route that's cut at a height keeps the pegs above it, and can be followed from there" {
+  high = Peg { center: at(200.0, 20.0), radius: 20.0 }
+  low = Peg { center: at(200.0, 200.0), radius: 20.0 }
+  stops = [at(0.0, -50.0), at(300.0, -50.0), at(300.0, 300.0), at(0.0, 300.0)]
+  var route = carried(stops, [high, low])
+  expect route.pegs_caught() == 2
+  (height, pegs) = each((205.0, 2), (100.0, 1), (10.0, 1))
+  end = route.cut_at_height(height)
+  expect height <= end.y <= height + 1.0 and route.pegs_caught() == pegs
+  expect is_at(route.point_at(route.length()), end.x, end.y) and route.plumb_x() == 220.0
+
+  length = route.length()
+  route.follow(end + at(1.0, 0.0), [high, low])
+  expect route.length().is_near(length, 1.0)
+}
