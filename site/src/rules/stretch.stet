@@ -17,7 +17,14 @@ pub type Fleece = Int where 4 <= it <= 18
 pub type Twist = Int where 0 <= it <= 200
 pub type Dye = cream | madder | weld | woad | moss | heather
 
-pub data Stretch { fleece: Fleece, twist: Twist, dye: Dye = :cream, is_darned: Bool = false }
+pub data Stretch {
+  fleece: Fleece,
+  twist: Twist,
+  dye: Dye = :cream,
+  is_darned: Bool = false,
+  // A knot shows where the yarn was joined, and adds no strength.
+  is_knotted: Bool = false,
+}
 
 // The greatest pull that the stretch can bear, in grams.
 pub fn Stretch.strength(self) -> Int {
@@ -83,6 +90,10 @@ pub proof fn hurrying_never_strengthens(quick: Size, slow: Size, twist: Twist) {
 pub proof fn thinner_is_always_weaker(thin: Stretch, fleece: Fleece) {
   require fleece > thin.fleece
   claim thin.strength() < Stretch { ..thin, fleece }.strength()
+}
+
+pub proof fn stitches_and_knots_add_no_strength(plain: Stretch, is_darned: Bool, is_knotted: Bool) {
+  claim Stretch { ..plain, is_darned, is_knotted }.strength() == plain.strength()
 }
 
 pub proof fn twisting_never_weakens_or_lengthens(before: Stretch, twist: Twist) {

@@ -10,6 +10,9 @@ pub const leader_fleece = leader_size * 11
 // Twist from the spindle runs this many stretches up the yarn.
 const twist_reach = 14
 
+// A join leaves no stretch that holds fewer grams than this, so the spindle can hang on it.
+const least_joined_strength = 60
+
 pub data Snap { at: Size, pull: Int }
 
 pub type Yarn {
@@ -27,10 +30,12 @@ pub type Yarn {
     is_marked(@stretches, snap.at) and snap.pull > @stretches[snap.at].strength()
   }
   claim @stretches.size >= leader_size
+  // The leader stays sound, so a join can always go back to it.
+  claim every at in 0..leader_size { @stretches[at].fleece == 11 and @stretches[at].twist >= 60 }
   // Whatever is done to the yarn, short of a repair, it's still the yarn that the player spun.
-  claim every method except [darn] { is_same_yarn(old @stretches, @stretches) }
-  // Broken yarn stays as it broke.
-  claim every method {
+  claim every method except [darn, join] { is_same_yarn(old @stretches, @stretches) }
+  // Broken yarn stays as it broke, until it's joined.
+  claim every method except [join] {
     if old @snap is not none { @stretches == old @stretches and @snap == old @snap }
   }
 
@@ -41,6 +46,7 @@ pub spec fn is_same_yarn(before: [Stretch], after: [Stretch]) -> Bool {
     after[at].fleece == before[at].fleece
       and after[at].dye == before[at].dye
       and after[at].is_darned == before[at].is_darned
+      and after[at].is_knotted == before[at].is_knotted
       and after[at].twist >= before[at].twist
       and after[at].strength() >= before[at].strength()
   }
@@ -49,6 +55,19 @@ pub spec fn is_same_yarn(before: [Stretch], after: [Stretch]) -> Bool {
 // The same stretches, with just this one darned.
 pub spec fn with_darn(stretches: [Stretch], at: Int) -> [Stretch] {
   stretches[..at] + [stretches[at].darned()] + stretches[at + 1..]
+}
+
+// Stretches have only gone from the spindle's end. The one that snapped, if it remains, is knotted,
+// and darned if it needed that. All the others are just as they were.
+pub spec fn is_joined(before: [Stretch], after: [Stretch], snapped: Int) -> Bool {
+  after.size <= before.size and every at, it in after {
+    it
+      == if at == snapped {
+        Stretch { ..before[at].darned(), is_knotted: true }
+      } else {
+        before[at]
+      }
+  }
 }
 
 pub spec fn is_weakest(stretches: [Stretch], at: Int) -> Bool {
@@ -83,6 +102,17 @@ pub fn Yarn.length(self) -> Int { @stretches.sum(it => it.length()) }
 
 // How far along the yarn a stretch begins, in centimeters.
 pub fn Yarn.length_before(self, at: Size) -> Int { @stretches[..at].sum(it => it.length()) }
+
+// The fewest stretches that reach this far, counting all of the leader, or none if they're too few.
+pub fn Yarn.stretches_to_reach(self, centimeters: F64) -> Size? {
+  claim if result is some(count) { leader_size <= count <= @stretches.size }
+
+  for count in leader_size..=@stretches.size {
+    if F64(@length_before(count)) >= centimeters { return count }
+  }
+
+  none
+}
 
 // The position of the stretch to mark. They all bear the same pull, so the weakest is the nearest
 // to breaking. Of several that are equally weak, it's the oldest.
@@ -194,6 +224,43 @@ pub fn Yarn.darn(edit self) -> Bool {
   if @snap is not none or not worn.needs_darning() or worn.darning_cost() > @unspun { return false }
   @stretches[at] = worn.darned()
   @unspun -= worn.darning_cost()
+  true
+}
+
+// Mends a snap, and unpicks all but the first `kept` stretches. Returns false, and leaves the yarn
+// broken, if the snapped stretch's darn can't be paid for or the yarn would be too weak.
+pub fn Yarn.join(edit self, kept: Size) -> Bool {
+  proved require leader_size <= kept <= @stretches.size
+  claim if not result { identical(self, old self) }
+  claim @collected == old @collected and @dye == old @dye
+  claim if old @snap is none { not result }
+  claim if old @snap is some(snap) {
+    cost = if snap.at < kept { max(0, 10 - old @stretches[snap.at].fleece) } else { 0 }
+    supply = old @unspun + old @stretches[kept..].sum(it => it.fleece)
+    result
+        == (cost <= supply
+          and every at in 0..kept { at == snap.at or old @stretches[at].strength() >= 60 })
+      and if result {
+        is_joined(old @stretches, @stretches, snap.at) and @unspun == supply - cost
+      }
+  }
+
+  claim if result {
+    @snap is none and @stretches.size == kept and every it in @stretches { it.strength() >= 60 }
+  }
+
+  snap = @snap else return false
+  var joined = @stretches[..kept].list()
+  var supply = @unspun + @stretches[kept..].sum(it => it.fleece)
+  if edit joined.get(snap.at) is some(broken) {
+    supply -= broken.darning_cost()
+    broken = Stretch { ..broken.darned(), is_knotted: true }
+  }
+
+  if supply < 0 or joined.any(it => it.strength() < least_joined_strength) { return false }
+  @stretches = joined
+  @unspun = supply
+  @snap = none
   true
 }
 

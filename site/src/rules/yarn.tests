@@ -80,3 +80,41 @@ test "a darn mends a thin, loose stretch in its own color, and leaves a slub or 
     == Stretch { fleece: after.0, twist: after.1, dye: :woad, is_darned: true }
   expect made.unspun == 100 - after.0
 }
+
+test "a join unpicks the surplus, and darns and knots the snapped stretch alone" {
+  var made = yarn_of([6, 4, 5, 9, 12])
+  expect not made.join(15)
+  made.bear(100)
+  expect made.join(15) and made.snap is none and made.unspun == 500 - 6 - 10 - 5
+  expect made.stretches[12..].map(it => (it.fleece, it.is_darned, it.is_knotted))
+    == [(6, false, false), (10, true, true), (5, false, false)]
+
+  // It breaks again by the same rule.
+  made.bear(90)
+  expect made.snap is none
+  made.bear(91)
+  expect made.snap == Snap { at: 14, pull: 91 }
+}
+
+test "a join's darn can be paid for by its own unpicking, but has to be paid for" {
+  var made = Yarn(25)
+  for fleece in [4, 5, 16] { _ = made.draft(fleece, 60) }
+  made.bear(100)
+  expect made.unspun == 0 and not made.join(15) and made.snap is not none
+  expect made.join(14) and made.unspun == 10
+}
+
+test "a join may leave a stretch of 60 g, but not one of 59 g" {
+  var made = yarn_of([4], twist: 0)
+  for twist in [29, 28] { _ = made.draft(4, twist) }
+  expect made.stretches[13..].map(it => it.strength()) == [60, 59]
+  made.bear(50)
+  expect not made.join(15) and made.join(14) and made.strength() == 60
+}
+
+test "a leader that snaps is knotted, and is no stronger for it" {
+  var made = Yarn(0)
+  made.bear(199)
+  expect made.join(leader_size) and made.strength() == 198
+  expect made.marked() == Stretch { ..leader, is_knotted: true }
+}
