@@ -27,6 +27,8 @@ pub fn Run.play(edit self, moves: Str) {
   for move in moves.bytes { @hold(controls_for(move), ticks_a_beat * tick_ms) }
 }
 
+pub fn Run.join(edit self) { @trip.join(@place) }
+
 // The marked stretch's strength, and how many whole tenths of a meter it is from the hook.
 pub fn Run.mark(self) -> (Int, Int) {
   (@trip.yarn.strength(), @trip.yarn.length_before(@trip.yarn.weakest()) / 10)

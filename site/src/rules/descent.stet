@@ -1,7 +1,8 @@
 // One trip down a mill. It moves in fixed ticks, so the same controls always give the same trip.
 import ./climb
-import ./escapes { Escape, Watch }
+import ./escapes { Escape, Join, Watch }
 import ./mill { Mill, Tuft }
+import ./perch { Perch }
 import ./route { Route }
 import ./spindle { Spindle }
 import ./spinner { Spinner, tick }
@@ -16,6 +17,9 @@ const most_slack = 6.0
 
 // Darn has to be held this long for each stretch.
 const darning_ms = 200
+
+const most_joins = 3
+pub const joining_ms = 10_000
 
 // `push` runs from -1 for left to 1 for right, and `pace` is how fast to let yarn out.
 pub data Controls { push: F64 = 0.0, pace: F64 = 0.0, is_darning: Bool = false }
@@ -38,6 +42,8 @@ pub type Descent {
   // In grams.
   pub readonly pull: Int = spindle.weight,
   pub readonly ticks: Size = 0,
+  // The clock's ticks at the start, or just after the last join.
+  ticks_at_start: Size = 0,
   is_in_basket: Bool = false,
   // How long Darn has been held without a break.
   ms_darning: Size = 0,
@@ -50,16 +56,22 @@ pub type Descent {
   // An escape's stretch is still in the yarn, unless the escape says that it was unpicked.
   claim every escape in @watch.escapes { escape.is_unpicked or escape.at < @yarn.stretches.size }
   claim if @watch.close_call is some(call) { call.is_unpicked or call.at < @yarn.stretches.size }
+  // So is a join's, and it has its knot. A descent has three joins at most, and loses none.
+  claim every join in @watch.joins {
+    join.is_unpicked or (join.at < @yarn.stretches.size and @yarn.stretches[join.at].is_knotted)
+  }
+  claim @watch.joins.size <= 3
+  claim every method { escapes.keeps_joins(old @watch.joins, @watch.joins) }
+  claim every method except [join] { @watch.joins.size == old @watch.joins.size }
 
 pub fn Descent.new(place: Mill) -> Descent {
   claim result.all_fleece() == yarn.leader_fleece + place.plan.fleece + fleece_in(place.tufts)
 
-  leader = Yarn(place.plan.fleece)
-  position = place.hook() + at(0.0, F64(leader.length()) + spindle.stretch_at_rest)
+  start = perch.on_leader(place)
   Descent {
-    yarn: leader,
-    spindle: Spindle { position },
-    route: Route(place.hook(), position),
+    yarn: Yarn(place.plan.fleece),
+    spindle: Spindle { position: start.position },
+    route: start.route,
     tufts: place.tufts,
   }
 }
@@ -82,6 +94,71 @@ pub fn Descent.milliseconds(self) -> Int { @ticks * spinner.tick_ms }
 pub fn Descent.seconds(self) -> F64 { F64(@ticks) * tick }
 pub fn Descent.line_length(self) -> F64 { @spinner.line_length(@yarn) }
 pub fn Descent.strain_percent(self) -> Int { @pull * 100 / @yarn.strength() }
+
+pub fn Descent.joins_left(self) -> Int { most_joins - @watch.joins.size }
+pub fn Descent.can_join(self) -> Bool { @outcome() == :snapped and @joins_left() > 0 }
+
+// Whether no time has passed since the start, or since a join.
+pub fn Descent.is_waiting(self) -> Bool { @ticks == @ticks_at_start }
+
+// Mends a snap, and takes the spindle back up to where it can hang still.
+pub fn Descent.join(edit self, place: Mill) {
+  spec joins = old @outcome() == :snapped and old @watch.joins.size < 3
+  claim if not joins { identical(self, old self) }
+  claim if joins {
+    @outcome() == :underway and @is_waiting() and @milliseconds() == old @milliseconds() + 10_000
+  }
+
+  // The spindle is at rest, and its weight isn't even a close call.
+  claim if joins {
+    @spindle.velocity == Vector {} and @spinner.pace == 0.0 and @spinner.spin == 70.0 and @pull == 50
+  }
+
+  claim if joins { @yarn.strength() >= 60 and @watch.close_call is none }
+
+  // Nothing that was won is lost, and the snap isn't listed as an escape.
+  claim @tufts == old @tufts and @yarn.collected == old @yarn.collected
+  claim escapes.keeps_escapes(old @watch.escapes, @watch.escapes)
+  claim @watch.escapes.size == old @watch.escapes.size
+
+  // The join that's listed is the snap that happened, and it's the only stretch that's altered.
+  claim if joins and old @yarn.snap is some(snap) {
+    yarn.is_joined(old @yarn.stretches, @yarn.stretches, snap.at)
+      and @watch.joins.size == old @watch.joins.size + 1
+      and @watch.joins.last() == Join {
+        at: snap.at,
+        pull: old @pull,
+        strength: old @yarn.stretches[snap.at].strength(),
+        room: place.room_at(old @spindle.position.y),
+        is_unpicked: snap.at >= @yarn.stretches.size,
+      }
+  }
+
+  if not @can_join() { return }
+  room = place.room_at(@spindle.position.y)
+  @watch.note_join(Join { at: @yarn.weakest(), pull: @pull, strength: @yarn.strength(), room })
+  chosen = join_at_first(edit @yarn, perch.perches(place, @spindle.position, @route))
+    else perch.on_leader(place)
+  @watch.note_size(@yarn.stretches.size)
+  @spinner = Spinner(held_back: F64(@yarn.length()) - chosen.line_length())
+  @spindle = Spindle { position: chosen.position }
+  @route = chosen.route
+  @pull = spindle.weight
+  @ms_darning = 0
+  @ticks += joining_ms / spinner.tick_ms
+  @ticks_at_start = @ticks
+}
+
+// Joins the yarn at the first perch where that can be done. With none, it's joined at the leader.
+fn join_at_first(edit line: Yarn, perches: [Perch]) -> Perch? {
+  for candidate in perches {
+    kept = line.stretches_to_reach(candidate.line_length()) else continue
+    if line.join(kept) { return candidate }
+  }
+
+  _ = line.join(yarn.leader_size)
+  none
+}
 
 // The first reason that applies, or none if the marked stretch can be darned.
 pub fn Descent.hindrance(self) -> Hindrance? {

@@ -1,4 +1,5 @@
-// A narrow escape is a pull that comes close to breaking the yarn, and then eases off.
+// A narrow escape is a pull that comes close to breaking the yarn, and then eases off. The watch
+// keeps a list of those, and of the breaks that were joined.
 import ./spindle
 
 pub const narrow_percent = 85
@@ -6,6 +7,9 @@ const eased_percent = 70
 
 // `at` is the stretch that nearly went, and `room` is where the spindle was.
 pub data Escape { at: Size, pull: Int, strength: Int, room: Size, is_unpicked: Bool = false }
+
+// `at` is the stretch that snapped, and the rest is as it was at the snap.
+pub data Join { at: Size, pull: Int, strength: Int, room: Size, is_unpicked: Bool = false }
 
 fn Escape.reaches(self, percent: Int) -> Bool { @pull * 100 >= @strength * percent }
 fn Escape.spare(self) -> Int { @strength - @pull }
@@ -19,11 +23,14 @@ pub type Watch {
   pub readonly escapes: List<Escape> = [],
   // The worst moment so far of a close call that isn't over.
   pub readonly close_call: Escape? = none,
+  pub readonly joins: List<Join> = [],
 }
   // Nothing is called a narrow escape that wasn't one.
   claim every escape in @escapes { is_narrow(escape.pull, escape.strength) }
   claim if @close_call is some(call) { is_narrow(call.pull, call.strength) }
   claim every method { keeps_escapes(old @escapes, @escapes) }
+  claim every method { keeps_joins(old @joins, @joins) }
+  claim every method except [note_join] { @joins.size == old @joins.size }
 
 pub spec fn is_narrow(pull: Int, strength: Int) -> Bool { pull * 100 >= strength * 85 }
 
@@ -31,6 +38,12 @@ pub spec fn is_narrow(pull: Int, strength: Int) -> Bool { pull * 100 >= strength
 pub spec fn keeps_escapes(before: [Escape], after: [Escape]) -> Bool {
   before.size <= after.size and every i, escape in before {
     after[i] == escape or after[i] == Escape { ..escape, is_unpicked: true }
+  }
+}
+
+pub spec fn keeps_joins(before: [Join], after: [Join]) -> Bool {
+  before.size <= after.size and every i, join in before {
+    after[i] == join or after[i] == Join { ..join, is_unpicked: true }
   }
 }
 
@@ -43,11 +56,27 @@ pub fn Watch.note_size(edit self, stretches: Size) {
     @escapes[i].is_unpicked == (before.is_unpicked or before.at >= stretches)
   }
 
+  claim every i, before in old @joins {
+    @joins[i].is_unpicked == (before.is_unpicked or before.at >= stretches)
+  }
+
+  for edit join in @joins {
+    if join.at >= stretches { join.is_unpicked = true }
+  }
+
   for edit escape in @escapes {
     if escape.at >= stretches { escape.is_unpicked = true }
   }
 
   if edit @close_call is some(call) and call.at >= stretches { call.is_unpicked = true }
+}
+
+// The close call that ended in the snap is no escape.
+pub fn Watch.note_join(edit self, join: Join) {
+  claim @joins == old @joins + [join] and @escapes == old @escapes and @close_call is none
+
+  @close_call = none
+  @joins.push(join)
 }
 
 // Takes the state of the yarn at one moment, and returns an escape if one has just ended.

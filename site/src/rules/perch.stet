@@ -1,7 +1,10 @@
-// The places where a join can leave the spindle, hanging still.
+// The places where the spindle hangs still: at the start, and after a join.
 import ./mill { Mill, Room }
 import ./route { Peg, Route }
+import ./spindle { stretch_at_rest }
+import ./stretch { full_length }
 import ./vector { Vector, at }
+import ./yarn { leader_size }
 
 // A floor counts once the spindle is more than this far below its middle.
 const passing_depth = 100.0
@@ -15,10 +18,18 @@ const stride = 2.0
 
 pub data Perch { position: Vector, route: Route }
 
+// How much line holds the spindle here, once its weight has stretched it.
+pub fn Perch.line_length(self) -> F64 { @route.length() - stretch_at_rest }
+
+pub fn on_leader(place: Mill) -> Perch {
+  position = place.hook() + at(0.0, F64(leader_size * full_length) + stretch_at_rest)
+  Perch { position, route: Route(place.hook(), position) }
+}
+
 // There's one under each floor that the spindle has passed, from the lowest to the highest.
-pub fn perches(place: Mill, spindle: Vector, route: Route) -> List<Perch> {
+pub fn perches(place: Mill, position: Vector, route: Route) -> List<Perch> {
   place.rooms
-    .filter(room => spindle.y - room.bottom() > passing_depth)
+    .filter(room => position.y - room.bottom() > passing_depth)
     .reversed()
     .map(room => under_floor(room, route, place.pegs))
 }

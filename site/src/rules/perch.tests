@@ -30,8 +30,8 @@ fn is_clear(place: Mill, point: Vector) -> Bool {
 test "a floor has a perch once the spindle is more than a meter below its middle" {
   place = Mill(plans[0])
   depths = [400.0, 480.0, 480.1].map(y => {
-    spindle = at(400.0, y)
-    perches(place, spindle, Route(place.hook(), spindle)).map(it => it.position)
+    position = at(400.0, y)
+    perches(place, position, Route(place.hook(), position)).map(it => it.position)
   })
 
   expect depths == [[], [], [at(400.0, 425.0)]]

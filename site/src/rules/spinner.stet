@@ -44,7 +44,7 @@ pub type Spinner {
   ms_since_twist: Size = 0,
 }
 
-pub fn Spinner.new() -> Spinner { Spinner {} }
+pub fn Spinner.new(held_back: F64 = 0.0) -> Spinner { Spinner { held_back } }
 
 pub fn Spinner.line_length(self, line: Yarn) -> F64 { F64(line.length()) - @held_back }
 
