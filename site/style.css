@@ -63,6 +63,28 @@ dialog.result > * { margin-block: 0 }
 /* On a short screen the result scrolls, and its buttons stay in sight. */
 dialog.result footer { position: sticky; bottom: 0; margin: 0; padding: 8px 0 16px; background: inherit }
 
+dialog.result footer button { padding-inline: 12px }
+dialog.result footer > :first-child { margin-inline-end: auto }
+#joins-left { padding: 1px 6px; border-radius: 9px; font-size: 0.75rem; color: inherit; background: #1a132226 }
+
+/* Four buttons need all of a phone's width, so the count of joins goes under its label. */
+@media (max-width: 639px) {
+  dialog.result footer .primary { flex-direction: column; gap: 0; height: auto; padding-block: 2px; line-height: 1.15 }
+  #joins-left { padding: 0; background: none }
+}
+
+@media (max-width: 559px) and (orientation: landscape) {
+  dialog.result footer button { padding-inline: 6px; font-size: 0.8rem }
+}
+
+/* Upright, a phone has the buttons in two rows, and gives the skein all the width that it can. */
+@media (max-width: 559px) and (orientation: portrait) {
+  dialog.result { gap: 10px; padding: 14px 12px 0 }
+  dialog.result footer { display: grid; grid-template-columns: auto auto; justify-content: stretch; padding-bottom: 12px }
+  dialog.result footer > :first-child { margin-inline-end: 0 }
+  dialog.result footer > :nth-child(3):last-child { grid-column: 1 / -1 }
+}
+
 /* A short, wide window has the skein beside the verdict, as large as the room over the buttons allows. */
 @media (max-height: 560px) and (orientation: landscape) {
   dialog.result { grid-template-columns: min(58%, (100dvh - 96px) * 36 / 17) minmax(0, 1fr); gap: 6px 16px; width: min(960px, 100vw - 16px); padding: 10px 12px 0 }

@@ -72,7 +72,7 @@ view Panels() {
 
 fn press_key(event: KeyEvent) {
   if game.phase == :menu or event.ctrl or event.meta or event.alt { return }
-  controls.press_key(event)
+  controls.press_key(event, game.has_just_joined)
   command = controls.command_for(event) else return
   match command {
     :sound => sound.toggle()

@@ -1,5 +1,6 @@
 import test_tabs { BrowserTab, css, role, wait }
 import ./playing { color_at, hold, open_game, open_menu, play_moves, reckless, time_shown }
+import ./rules/joining { rash }
 import ./rules/recording { demos }
 
 with test_tabs
@@ -195,4 +196,52 @@ test "in any narrow window, each caption stays in its own gauge, apart from the 
       expect captions[i].y == captions[0].y
     }
   }
+}
+
+test "after a join everything waits for a fresh press, even through a pause" {
+  set_time_limit(2m)
+  tab = open_game()
+  play_moves(tab, reckless, then_wait: 0s)
+  tab.key_down("right")
+  wait(2s)
+  expect tab.is_focused("Join the yarn") and time_shown(tab) == "4.6 s"
+  tab.press(each("enter", "space"))
+  expect not tab.is_visible("Snapped!")
+  tab.key_repeat("right")
+  wait(1s)
+  tab.key_up("right")
+  for _ in 0..2 { tab.press("p") }
+  wait(1s)
+  expect tab.texts(css("#time, #length, #tufts")) == ["14.6 s", "3.8 m", "1 of 3"]
+  expect gauge(tab, "spin") == ["70", "Twist is good"]
+  expect gauge(tab, "pull") == ["50 g", "Weakest holds 72 g"]
+  expect tab.has_text(css("#fleece small"), "of 1182 spun")
+
+  // Darn is a press too. It mends the three stretches that are left below the knot.
+  hold(tab, "e", 640ms)
+  wait(3400ms)
+  expect time_shown(tab) == "18.6 s" and gauge(tab, "pull") == ["50 g", "Weakest holds 90 g"]
+}
+
+test "a descent has three joins, and the next has three more" {
+  set_time_limit(2m)
+  tab = open_game(mill: "Teasel Mill")
+  for left in [3, 2, 1] {
+    play_moves(tab, rash)
+    expect tab.texts(css("dialog .primary small")) == ["{left} left"]
+    tab.click("Join the yarn")
+    if left == 3 {
+      expect tab.texts(css("#time, #length")) == ["11.6 s", "1.2 m"]
+      expect gauge(tab, "fleece") == ["950", "132 of 1082 spun"]
+    }
+  }
+
+  // The wreck is still shown for a moment before the result.
+  play_moves(tab, rash, then_wait: 1s)
+  expect not tab.is_visible("Snapped!")
+  wait(1s)
+  expect tab.texts(css("dialog footer button")) == ["Save picture", "All mills", "Spin again"]
+  tab.click("Spin again")
+  play_moves(tab, rash)
+  expect tab.texts(css("dialog .primary small")) == ["3 left"]
 }

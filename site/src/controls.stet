@@ -67,9 +67,11 @@ fn note_press(control: Control) {
   if control == :climb or not is_held(:darn) { @is_darn_broken = true }
 }
 
-pub fn press_key(event: KeyEvent) {
+// With `must_be_fresh`, a key that's only repeating doesn't count.
+pub fn press_key(event: KeyEvent, must_be_fresh: Bool) {
   control = control_for(event.code) else return
   event.prevent_default()
+  if must_be_fresh and event.repeat { return }
   note_press(control)
   @keys[event.code] = control
 }

@@ -2,7 +2,7 @@
 import widgets/dialog { AlertDialog, Dialog }
 import ./controls
 import ./game
-import ./result { Summary }
+import ./result { SaveButton, Summary }
 import ./sound
 
 pub view Paused() {
@@ -27,10 +27,22 @@ pub view Result() {
   >
     <Summary/>
     <footer>
+      <SaveButton/>
       <button class="ghost" on.click={game.show_menu()}>"All mills"</button>
       if @has_landed and game.has_next_mill {
         <button on.click={game.start()}>"Spin again"</button>
         <button class="primary" autofocus on.click={game.start_next_mill()}>"Next mill"</button>
+      } else if game.trip.can_join() {
+        <button on.click={game.start()}>"Spin again"</button>
+        <button
+          class="primary"
+          autofocus
+          aria-label="Join the yarn"
+          aria-describedby="joins-left"
+          on.click={game.join()}
+        >
+          "Join the yarn"<small id="joins-left">"{game.trip.joins_left()} left"</small>
+        </button>
       } else {
         <button class="primary" autofocus on.click={game.start()}>"Spin again"</button>
       }

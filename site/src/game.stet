@@ -10,7 +10,7 @@ import ./rules/spinner { tick_ms }
 import ./sound
 
 // The menu has a demo playing behind it. A descent is `ready` until the first press, which starts
-// its clock, and it's `ending` for a moment before its result is shown.
+// its clock, and again after a join. It's `ending` for a moment before its result is shown.
 pub type Phase = menu | ready | playing | paused | ending | finished
 
 const ending_ms = 1800.0
@@ -26,6 +26,7 @@ var owed_ms = 0.0
 var ms_since_end = 0.0
 
 pub live is_steering = @phase is :ready | :playing
+pub live has_just_joined = @phase == :ready and @trip.ticks > 0
 pub live has_next_mill = @mill_number + 1 < plans.size
 
 pub fn choose(number: Size) {
@@ -45,6 +46,13 @@ pub fn start_next_mill() {
   start()
 }
 
+pub fn join() {
+  if not @trip.can_join() { return }
+  @trip.join(@place)
+  settle()
+  enter(:ready)
+}
+
 pub fn show_menu() {
   reset()
   enter(:menu)
@@ -56,12 +64,17 @@ pub fn pause() {
 
 pub fn resume() {
   if @phase == :paused {
-    enter(if @trip.ticks == 0 { :ready } else { :playing })
+    enter(if @trip.is_waiting() { :ready } else { :playing })
   }
 }
 
 fn reset() {
   @trip = Descent(@place)
+  settle()
+}
+
+// Clears away all that's left of the last ending.
+fn settle() {
   @extras = Effects(@trip)
   @owed_ms = 0.0
   @ms_since_end = 0.0

@@ -1,6 +1,7 @@
 import test_tabs { BrowserTab, css, wait }
 import ./playing { open_game, open_menu, play_moves, reckless }
-import ./rules/mills { plans }
+import ./rules/joining { rash }
+import ./rules/mills { plans, played }
 import ./rules/recording { demos }
 
 with test_tabs
@@ -72,4 +73,17 @@ test "the keyboard alone can find out which of each mill's rosettes are won" {
       })
     }
   }
+}
+
+test "a landing after a join is recorded by the clock, with its 10 s" {
+  set_time_limit(2m)
+  tab = open_game(mill: "Teasel Mill")
+  play_moves(tab, rash)
+  tab.click("Join the yarn")
+  play_moves(tab, demos[1])
+  expect tab.is_visible("Safe in the basket") and not tab.is_visible("Join the yarn")
+  tab.click("All mills")
+
+  // The snap came at 1.6 s, and the demo takes 21.0 s by itself.
+  expect played(1, demos[1]).milliseconds() / 100 == 210 and shown(tab) == (["32.6 s"], 3)
 }

@@ -4,10 +4,6 @@ p { color: var(--faint); font-size: 0.92rem; line-height: 1.35 }
 figure { border-radius: 12px; overflow: hidden; background: #171020 }
 canvas { display: block; width: 100%; height: auto }
 
-/* The button stays off the picture, where it could hide a tag. */
-.caption { display: flex; align-items: center; justify-content: space-between; gap: 8px }
-.caption button { flex: none }
-
 dl { display: flex; flex-wrap: wrap; justify-content: space-between; gap: 6px 18px }
 dt { font-size: 0.75rem; color: var(--faint) }
 dd { font: 400 1.25rem/1.2 var(--font-heading) }
@@ -22,7 +18,6 @@ li b { min-width: 18px; border-radius: 9px; font-size: 0.7rem; line-height: 18px
 @media (max-height: 560px) and (orientation: landscape) {
   figure { grid-area: 1 / 1 / span 2; align-self: start }
   .heading { align-self: end }
-  .caption { align-self: start; gap: 0 }
-  p { font-size: 0.85rem; line-height: 1.25 }
+  p { align-self: start; font-size: 0.85rem; line-height: 1.25 }
   dl, ol { grid-column: 1 / -1 }
 }

@@ -25,17 +25,7 @@ pub view Summary() {
       <Rosettes plan={game.place.plan} won={rosettes_for(game.trip, game.place.plan)}/>
     }
   </div>
-  <div class="caption">
-    <p id="verdict">{verdict_on(game.trip)}</p>
-    <button
-      class="ghost icon"
-      aria-label="Save picture"
-      data-tip="Save picture"
-      on.click={await save_picture()}
-    >
-      <Icon name={icons.download}/>
-    </button>
-  </div>
+  <p id="verdict">{verdict_on(game.trip)}</p>
   <figure>
     <canvas
       id="skein"
@@ -60,6 +50,12 @@ pub view Summary() {
       for i, tag in @made.tags key i { <li><b>"{i + 1}"</b><span>{story(tag.escape)}</span></li> }
     </ol>
   }
+}
+
+pub view SaveButton() {
+  <button class="ghost" on.click={await save_picture()}>
+    <Icon name={icons.download}/>"Save picture"
+  </button>
 }
 
 fn story(escape: Escape) -> Text {

@@ -67,8 +67,13 @@ fn expect_in_sight(tab: BrowserTab, width: Int, height: Int) {
   // The footer lies over whatever has to be scrolled to.
   footer = tab.bounding_box(css("dialog footer"))
   expect is_within(footer, dialog)
-  expect tab.bounding_boxes(css("footer button")).all(it => is_within(it, footer))
-  parts = tab.bounding_boxes(css("dialog h2, #rosettes, #verdict, .caption button, #skein"))
+  buttons = tab.bounding_boxes(css("dialog button"))
+  for i, button in buttons {
+    expect is_within(button, footer) and not buttons[..i].any(other => other.overlaps(button))
+  }
+
+  expect not tab.overflows_horizontally(css("dialog button"))
+  parts = tab.bounding_boxes(css("dialog h2, #rosettes, #verdict, #skein"))
   for i, part in parts {
     expect is_within(part, BoundingBox { ..dialog, height: footer.y - dialog.y })
     expect not parts[..i].any(other => other.overlaps(part))
@@ -95,6 +100,23 @@ test "so is a break's, and it stays in sight when the phone is turned" {
   expect tab.has_text(css("#escapes"), "68\u{a0}g on 72\u{a0}g")
 }
 
+test "on a touch screen, a snap's result opens with every button in sight, and named" {
+  set_time_limit(2m)
+  tab = open_game(width: 320, height: 480, has_touch_screen: true)
+  play_moves(tab, reckless)
+  for (width, height) in [(320, 480), (320, 568), (568, 260), (844, 390), (1280, 800)] {
+    tab.resize(width, height)
+    expect_in_sight(tab, width, height)
+    expect ["Save picture", "All mills", "Spin again", "Join the yarn"].all(
+      it => tab.is_visible(it)
+    )
+    expect tab.has_text(css("dialog footer"), "Save picture")
+  }
+
+  tab.tap("Join the yarn")
+  expect tab.texts(css("#time")) == ["14.6 s"]
+}
+
 // These have the most buttons, the longest verdict, and a list of escapes to scroll through.
 test "any result is in sight in a window of any shape, and its skein is no speck" {
   set_time_limit(5m)
@@ -107,7 +129,9 @@ test "any result is in sight in a window of any shape, and its skein is no speck
   play_moves(tab, moves)
   expect tab.has_text(css("dialog"), says) and tab.count(css("#escapes li")) == escapes
   tab.set_frame_rate(2)
-  var windows: List<(Int, Int)> = [(320, 568), (320, 480), (390, 844), (520, 520), (768, 1024)]
+  var windows: List<(Int, Int)> = [
+    (320, 568), (320, 480), (390, 844), (520, 520), (768, 1024), (480, 320),
+  ]
   for width in [568, 667, 740, 844, 1280] {
     for height in [260, 280, 320, 390, 480, 560, 561, 800] { windows.push((width, height)) }
   }

@@ -1,5 +1,6 @@
 // One line of help, for wherever the spindle is and whatever has gone wrong.
-import ./descent { Descent, Hindrance }
+import ../words
+import ./descent { Descent, Hindrance, joining_ms }
 import ./mill { Mill }
 import ./spinner { low_spin }
 
@@ -14,8 +15,16 @@ table while_darning(hindrance: Hindrance?) -> Str {
 }
 
 pub fn advice_for(trip: Descent, place: Mill, is_darning: Bool = false) -> Text {
+  if trip.can_join() {
+    return "Snapped! Join the yarn to carry on, for {joining_ms / 1000}{words.tie}s on the clock."
+  }
+
   if trip.outcome() != :underway { return "" }
   if is_darning { return while_darning(trip.hindrance()) }
+  if trip.is_waiting() and not trip.watch.joins.is_empty() {
+    return "Joined. The clock waits for your next press. Darn can mend any weak yarn that's left."
+  }
+
   if not trip.yarn.has_fleece() {
     return "Out of fleece. Swing to a tuft, or climb to unpick some yarn and spin it finer."
   }

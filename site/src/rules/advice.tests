@@ -1,4 +1,5 @@
 import ./darning { Run, darn, hurried, loose_run }
+import ./joining { rash }
 import ./mills { plans, played }
 
 fn advice_after(number: Size, moves: Str) -> Text {
@@ -45,4 +46,16 @@ test "a stretch that's only a little weak doesn't displace a room's own advice" 
   expect advice_for(run.trip, run.place).starts_with("Stop short of the floor")
   run.place.rooms[1].storey.advice = ""
   expect advice_for(run.trip, run.place).contains("Hold Darn")
+}
+
+test "a snap's advice offers a join while there's one left, and then says that the clock waits" {
+  var run = Run(1, rash)
+  for _ in 0..3 {
+    expect advice_for(run.trip, run.place).contains("Join the yarn to carry on, for 10\u{a0}s")
+    run.join()
+    expect advice_for(run.trip, run.place).starts_with("Joined. The clock waits")
+    run.play(rash)
+  }
+
+  expect advice_for(run.trip, run.place) == ""
 }
