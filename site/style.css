@@ -8,6 +8,7 @@
   --wool: #f6ecd6;
   --faint: #c3b4c6;
   --mark: #ff4d6d;
+  --stitch: #19c2b4;
   /* With its inset, a panel has to fit in the margin that stage.stet leaves. */
   --panel-width: min(184px, 30vw - 16px);
   --menu-width: min(400px, 50vw);

@@ -11,6 +11,7 @@ dd { font: 400 1.25rem/1.2 var(--font-heading) }
 ol { display: flex; flex-wrap: wrap; gap: 4px 16px; padding: 0; font-size: 0.82rem }
 li { display: flex; align-items: center; gap: 6px }
 li b { min-width: 18px; border-radius: 9px; font-size: 0.7rem; line-height: 18px; text-align: center; color: var(--ink); background: #fff3d0 }
+#joins b { flex: none; width: 22px; line-height: 22px; border-radius: 0; background: var(--stitch); clip-path: polygon(50% 0, 100% 50%, 50% 100%, 0 50%) }
 
 .heading { display: flex; flex-wrap: wrap; align-items: center; justify-content: space-between; gap: 8px }
 

@@ -4,9 +4,9 @@ import icons { Icon }
 import ./draw/hank { Hank }
 import ./game
 import ./rosettes { Rosettes }
-import ./rules/escapes { Escape }
+import ./rules/escapes { Escape, Join }
 import ./rules/prizes { rosettes_for }
-import ./rules/skein { Skein }
+import ./rules/skein { Skein, join_letter }
 import ./rules/verdict { verdict_on }
 import ./words
 
@@ -44,10 +44,20 @@ pub view Summary() {
     <div>
       <dt>"Fleece spun"</dt><dd>"{game.trip.yarn.spun()} of {game.trip.yarn.collected}"</dd>
     </div>
+    <div><dt>"Darns"</dt><dd>"{@made.darns()}"</dd></div>
+    <div><dt>"Joins"</dt><dd>"{@made.joins.size}"</dd></div>
   </dl>
   if not @made.tags.is_empty() {
     <ol id="escapes" aria-label="Narrow escapes">
       for i, tag in @made.tags key i { <li><b>"{i + 1}"</b><span>{story(tag.escape)}</span></li> }
+    </ol>
+  }
+
+  if not @made.joins.is_empty() {
+    <ol id="joins" aria-label="Joins">
+      for i, tag in @made.joins key i {
+        <li><b>{join_letter(i)}</b><span>{story_of_join(tag.join)}</span></li>
+      }
     </ol>
   }
 }
@@ -62,6 +72,12 @@ fn story(escape: Escape) -> Text {
   unpicked = if escape.is_unpicked { ", since unpicked" } else { "" }
   room = game.place.rooms[escape.room].storey.name
   "{room}: {words.grams(escape.pull)} on {words.grams(escape.strength)}{unpicked}"
+}
+
+fn story_of_join(join: Join) -> Text {
+  unpicked = if join.is_unpicked { ", since unpicked" } else { "" }
+  room = game.place.rooms[join.room].storey.name
+  "{room}: joined after {words.grams(join.pull)} broke {words.grams(join.strength)}{unpicked}"
 }
 
 fn wind_on(canvas: HTMLCanvasElement) {

@@ -1,5 +1,6 @@
 import test_tabs { BoundingBox, BrowserTab, css, wait }
-import ./playing { open_game, play_moves, reckless }
+import ./playing { hold, open_game, play_moves, reckless, snapping_again }
+import ./rules/joining { rash }
 import ./rules/recording { demos }
 
 with test_tabs
@@ -14,7 +15,7 @@ test "a snap says where and why, and lists the escapes before it" {
     "A pull of 146 g broke a stretch that held 72 g, 3.4 m from the hook. That stretch was hurried, and came out thin.",
   ]
   expect tab.texts(css("#pull b, #pull small")) == ["146 g", "Weakest holds 72 g"]
-  expect tab.texts(css("#figures dd")) == ["0", "1", "3.8 m", "2", "374 of 1182"]
+  expect tab.texts(css("#figures dd")) == ["0", "1", "3.8 m", "2", "374 of 1182", "0", "0"]
   expect tab.texts(css("#escapes span"))
     == ["Carding room: 68 g on 72 g", "Carding room: 72 g on 72 g"]
 
@@ -37,8 +38,8 @@ test "a clean landing has no flaws to list, and still marks its weakest stretch"
   play_moves(tab, demos[0])
   expect tab.texts(css("#verdict"))
     == ["The ring marks the weakest stretch, 1.2 m from the hook. It holds 180 g."]
-  expect tab.texts(css("#figures dd")) == ["0", "0", "0.0 m", "0", "1206 of 1882"]
-  expect tab.count(css("#escapes")) == 0
+  expect tab.texts(css("#figures dd")) == ["0", "0", "0.0 m", "0", "1206 of 1882", "0", "0"]
+  expect tab.count(css("#escapes, #joins")) == 0
 }
 
 test "a landing at the height of a close call lists it, with the pull that's left on the gauge" {
@@ -48,6 +49,36 @@ test "a landing at the height of a close call lists it, with the pull that's lef
   expect tab.is_visible("Safe in the basket") and tab.texts(css("#pull b")) == ["85 g"]
   expect tab.texts(css("#escapes span"))
     == ["Packing floor: 83 g on 90 g", "Packing floor: 85 g on 90 g"]
+}
+
+test "the result after a join lists the old escapes and the join, and counts the darns" {
+  set_time_limit(2m)
+  tab = open_game()
+  play_moves(tab, reckless)
+  tab.click("Join the yarn")
+  hold(tab, "e", 240ms)
+  play_moves(tab, snapping_again)
+  expect tab.texts(css("#escapes span"))[..2]
+    == ["Carding room: 68 g on 72 g", "Carding room: 72 g on 72 g"]
+  expect tab.texts(css("#joins b, #joins span"))
+    == ["A", "Carding room: joined after 146 g broke 72 g"]
+  expect tab.texts(css("#figures dt, #figures dd"))[10..] == ["Darns", "2", "Joins", "1"]
+}
+
+test "the fourth snap's result lists three joins, though their knots have been unpicked" {
+  set_time_limit(2m)
+  tab = open_game(mill: "Teasel Mill", width: 320, height: 480)
+  for _ in 0..3 {
+    play_moves(tab, rash)
+    tab.click("Join the yarn")
+  }
+
+  play_moves(tab, rash)
+  expect tab.texts(css("#joins b")) == ["A", "B", "C"]
+  expect tab.texts(css("#joins span"))[0]
+    == "Sorting loft: joined after 121 g broke 108 g, since unpicked"
+  expect tab.texts(css("#figures dd"))[5..] == ["0", "3"]
+  expect_in_sight(tab, 320, 480)
 }
 
 fn is_within(inner: BoundingBox, outer: BoundingBox) -> Bool {

@@ -1,11 +1,11 @@
 // The finished skein, wound outward round two pegs so that every stretch of it can be seen.
 import browser
 import math { pi }
-import ../rules/skein { Skein }
+import ../rules/skein { Skein, join_letter }
 import ../rules/stretch { Stretch }
 import ../rules/vector { Vector, at, toward }
 import ./mark
-import ./pen { Pen, box, disc, glow, line, ring }
+import ./pen { Pen, box, disc, glow, line, polygon, ring }
 import ./tags { Outline, Tagging }
 import ./wool { Lie }
 
@@ -76,15 +76,17 @@ fn whole(length: F64) -> Size { length.ceil().to_int_clamped(0, 999_999) }
 
 // Where everything lies, measured from the middle of the picture before it's scaled to fit.
 pub type Hank { made: Skein, lies: List<Lie>, tagging: Tagging }
-  // Every tag has a spot to be drawn at.
-  claim @tagging.spots.size == @made.tags.size
+  // Every tag has a spot to be drawn at. The escapes' come first, and then the joins'.
+  claim @tagging.spots.size == @made.tags.size + @made.joins.size
 
 pub fn Hank.new(made: Skein) -> Hank {
   lies = winding(made.stretches.size)
-  knots = made.tags.map(tag => lies[tag.at].point(0.5))
-  tagging = tags.place(knots, outline_of(made, lies))
+  tagging = tags.place(tied_at(made).map(i => lies[i].point(0.5)), outline_of(made, lies))
   Hank { made, lies, tagging }
 }
+
+// The stretch that each tag's string leads to.
+fn tied_at(made: Skein) -> List<Size> { made.tags.map(it => it.at) + made.joins.map(it => it.at) }
 
 fn Hank.scale(self) -> F64 { min(1.5, height / 2.0 / F64(@tagging.half_height)) }
 
@@ -139,12 +141,21 @@ fn draw_yarn(pen: Pen, made: Skein, take lies: List<Lie>) {
 
 fn Hank.draw_marks(self, pen: Pen) {
   positions = @tagging.spots.map(it => it.position())
-  for i, tag in @made.tags {
-    line(pen, @lies[tag.at].point(0.5), positions[i], 1.5, tag_color)
+  escapes = @made.tags.size
+  for i, tied in tied_at(@made) {
+    color = if i < escapes { tag_color } else { wool.stitch_color }
+    line(pen, @lies[tied].point(0.5), positions[i], 1.5, color)
   }
 
   pen.font = "700 12px system-ui, sans-serif"
-  for i, position in positions {
+  for i, position in positions[escapes..] {
+    corners = [at(1.0, 0.0), at(0.0, 1.0), at(-1.0, 0.0), at(0.0, -1.0)]
+    polygon(pen, corners.map(it => position + it * F64(tags.radius)), wool.stitch_color)
+    pen.fill_style = "#1a1020"
+    pen.fill_text(join_letter(i), position.x, position.y + 4.3)
+  }
+
+  for i, position in positions[..escapes] {
     disc(pen, position, F64(tags.radius), "#1a1020")
     disc(pen, position, F64(tags.radius) - 2.0, tag_color)
     pen.fill_style = "#1a1020"

@@ -1,5 +1,7 @@
 import test_tabs { BrowserTab, becomes_true, css }
-import ../playing { color_at, open_game, play_moves, reckless }
+import ../playing { color_at, open_game, play_moves, reckless, snapping_again }
+import ../rules/darning { Run }
+import ../rules/joining { rash }
 import ../rules/mills { plans, played }
 import ../rules/escapes { Escape }
 import ../rules/skein { Tag }
@@ -37,7 +39,7 @@ fn Hank.shows_every_tag(self) -> Bool {
     }
   }
 
-  positions.size == @made.tags.size
+  positions.size == @made.tags.size + @made.joins.size
 }
 
 test "tags on one stretch or on its neighbors are apart, inside the picture and off the yarn" {
@@ -152,5 +154,34 @@ test "every slub and kink can be seen on a crowded skein" with test_tabs {
     pigtail = at(0.0, if i % 2 == 0 { 25.5 } else { -25.5 })
     if yarn.is_kinked() { expect laid.shows_stretch(tab, i, [pigtail]) }
     if yarn.is_slub() { expect laid.shows_stretch(tab, i, bulge) }
+  }
+}
+
+test "a join's tag is a diamond of its own color, and an escape's is round" with test_tabs {
+  set_time_limit(3m)
+  (number, snaps, counts) = each(
+    (0, [reckless, snapping_again].list(), (2, 1)),
+    (1, [rash, rash, rash, rash].list(), (0, 3)),
+  )
+  tab = open_game(mill: plans[number].name)
+  var run = Run(number, "")
+  for i, moves in snaps {
+    if i > 0 { tab.click("Join the yarn") }
+    run.join()
+    play_moves(tab, moves, then_wait: 3500ms)
+    run.play(moves)
+  }
+
+  laid = Hank(Skein(run.trip))
+  expect laid.shows_every_tag() and (laid.made.tags.size, laid.made.joins.size) == counts
+  for i, spot in laid.tagging.spots {
+    color = if i < counts.0 { tag_color } else { wool.stitch_color }
+    sides = [at(8.0, 0.0), at(-8.0, 0.0), at(0.0, 8.0), at(0.0, -8.0)]
+    expect sides.all(it => color_in_picture(tab, spot.position() + it, laid) == color)
+
+    // A disc takes these in, and a diamond doesn't. A string may cross one of them.
+    corners = [at(6.4, 6.4), at(-6.4, 6.4), at(6.4, -6.4), at(-6.4, -6.4)]
+    filled = corners.count(it => color_in_picture(tab, spot.position() + it, laid) == color)
+    expect if i < counts.0 { filled >= 3 } else { filled <= 1 }
   }
 }

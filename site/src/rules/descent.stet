@@ -24,7 +24,14 @@ pub const joining_ms = 10_000
 // `push` runs from -1 for left to 1 for right, and `pace` is how fast to let yarn out.
 pub data Controls { push: F64 = 0.0, pace: F64 = 0.0, is_darning: Bool = false }
 
-pub type Event = gathered(Tuft) | brushed(Vector) | kinked | darned | escaped(Escape) | landed | snapped
+pub type Event =
+  | gathered(Tuft)
+  | brushed(Vector)
+  | kinked
+  | darned
+  | escaped(Escape)
+  | landed
+  | snapped
 
 // Why the marked stretch can't be darned.
 pub type Hindrance = no_need | low_spin | too_little_fleece
@@ -111,7 +118,10 @@ pub fn Descent.join(edit self, place: Mill) {
 
   // The spindle is at rest, and its weight isn't even a close call.
   claim if joins {
-    @spindle.velocity == Vector {} and @spinner.pace == 0.0 and @spinner.spin == 70.0 and @pull == 50
+    @spindle.velocity == Vector {}
+      and @spinner.pace == 0.0
+      and @spinner.spin == 70.0
+      and @pull == 50
   }
 
   claim if joins { @yarn.strength() >= 60 and @watch.close_call is none }
@@ -198,7 +208,8 @@ pub fn Descent.step(edit self, place: Mill, controls: Controls, edit events: Lis
     yarn.is_same_yarn(yarn.with_darn(old @yarn.stretches, (old @yarn).weakest()), @yarn.stretches)
   }
 
-  // Otherwise the yarn that was spun is the yarn that's trusted later. Only climbing takes any away.
+  // Otherwise the yarn that was spun is the yarn that's trusted later. Only climbing takes any
+  // away.
   claim if not darns { yarn.is_same_yarn(old @yarn.stretches, @yarn.stretches) }
   claim if @yarn.stretches.size < old @yarn.stretches.size { @spinner.pace < 0.0 }
 

@@ -1,6 +1,6 @@
 // The yarn that a descent made, and its story.
 import ./descent { Descent }
-import ./escapes { Escape }
+import ./escapes { Escape, Join }
 import ./stretch { Stretch }
 import ./yarn
 
@@ -11,7 +11,16 @@ pub type Fault = thin | loose | overswung
 // same place in the yarn that replaced it, or else at the end.
 pub data Tag { escape: Escape, at: Size }
 
-pub data Skein { stretches: List<Stretch>, tags: List<Tag>, weakest: Size, is_broken: Bool }
+// A join's tag goes by the same rules, at the stretch that snapped.
+pub data JoinTag { join: Join, at: Size }
+
+pub data Skein {
+  stretches: List<Stretch>,
+  tags: List<Tag>,
+  joins: List<JoinTag> = [],
+  weakest: Size,
+  is_broken: Bool,
+}
 
 pub fn Skein.new(trip: Descent) -> Skein {
   claim result.stretches == trip.yarn.stretches
@@ -26,6 +35,14 @@ pub fn Skein.new(trip: Descent) -> Skein {
   claim every tag in result.tags { tag.escape.is_unpicked or tag.at == tag.escape.at }
   claim every tag in result.tags { tag.at == min(tag.escape.at, result.stretches.size - 1) }
 
+  // Every join has a tag too, which is on its knot unless that was unpicked.
+  claim result.joins.size == trip.watch.joins.size
+  claim every i, tag in result.joins {
+    tag.join == trip.watch.joins[i] and tag.at == min(tag.join.at, result.stretches.size - 1)
+  }
+
+  claim every tag in result.joins { tag.join.is_unpicked or result.stretches[tag.at].is_knotted }
+
   // The ring is on the marked stretch, which is the one that snapped if any did.
   claim yarn.is_marked(result.stretches, result.weakest)
   claim result.is_broken == (trip.yarn.snap is not none)
@@ -35,6 +52,7 @@ pub fn Skein.new(trip: Descent) -> Skein {
   Skein {
     stretches: trip.yarn.stretches,
     tags: trip.watch.escapes.map(escape => Tag { escape, at: min(escape.at, last) }),
+    joins: trip.watch.joins.map(join => JoinTag { join, at: min(join.at, last) }),
     weakest: trip.yarn.weakest(),
     is_broken: trip.outcome() == :snapped,
   }
@@ -42,6 +60,10 @@ pub fn Skein.new(trip: Descent) -> Skein {
 
 pub fn Skein.slubs(self) -> Size { @stretches.count(it => it.is_slub()) }
 pub fn Skein.kinks(self) -> Size { @stretches.count(it => it.is_kinked()) }
+pub fn Skein.darns(self) -> Size { @stretches.count(it => it.is_darned) }
+
+// Escapes are numbered, so joins have letters.
+pub fn join_letter(position: Size) -> Text { ["A", "B", "C"][position] }
 
 // In centimeters, rounded up to a tenth of a meter so that one thin kink isn't shown as nothing.
 pub fn Skein.thin_length(self) -> Int {

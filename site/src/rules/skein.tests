@@ -1,3 +1,4 @@
+import ./darning { Run }
 import ./mills { played }
 
 fn skein_of(stretches: List<Stretch>) -> Skein {
@@ -43,4 +44,16 @@ test "a break that's blamed on a short hurry has thin yarn in its figures" {
   made = Skein(played(1, "2466666444aa799"))
   expect made.is_broken and made.stretches[made.weakest].fleece == 8 and made.fault() == :thin
   expect made.thin_length() >= 10
+}
+
+test "a join's tag is on its knot, then at the end once that's unpicked, and then in its old place" {
+  var run = Run(0, "bbbbbbbb55444444666666")
+  run.join()
+  expect Skein(run.trip).joins.map(it => (it.at, it.join.is_unpicked)) == [(34, false)]
+  expect Skein(run.trip).darns() == 1
+  run.play("8".repeat(16))
+  expect Skein(run.trip).joins.map(it => (it.at, it.join.is_unpicked)) == [(11, true)]
+  run.play("2".repeat(12))
+  expect Skein(run.trip).joins.map(it => (it.at, it.join.is_unpicked)) == [(34, true)]
+  expect Skein(run.trip).darns() == 0 and not run.trip.yarn.stretches[34].is_knotted
 }
