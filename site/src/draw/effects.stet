@@ -44,7 +44,7 @@ pub fn Effects.react(edit self, event: Event, trip: Descent) {
     }
     :brushed(point) => if trip.ticks % 5 == 0 { @burst(point, "#ffd27a", 1) }
     :kinked => if @notes.is_empty() { @say(here, "Kink", "#ff9a5c") }
-    :darned => @say(here, "Darned", wool.stitch_color)
+    :darned => @burst(here, wool.stitch_color, 4)
     :escaped(escape) => @say(here, "Narrow escape! {escape.pull} of {escape.strength} g", "#ffc9d2")
     :landed => for dye in Dye.all { @burst(here, wool.color_of(dye), 9) }
     :snapped => {

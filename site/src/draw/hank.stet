@@ -55,9 +55,9 @@ fn winding(stretches: Size) -> List<Lie> {
 }
 
 // Nothing that's drawn for a stretch is farther than this from its middle. That takes in a slub,
-// the ring, and a kink's pigtail.
+// the ring, a kink's pigtail and a knot's ends.
 fn reach_of(yarn: Stretch) -> F64 {
-  if yarn.is_kinked() { 30.0 } else { 18.0 }
+  if yarn.is_kinked() or yarn.is_knotted { 30.0 } else { 18.0 }
 }
 
 fn outline_of(made: Skein, lies: [Lie]) -> Outline {
@@ -123,7 +123,7 @@ fn draw_frame(pen: Pen, offset: F64, title: Str, detail: Str) {
   pen.fill_text(detail, 0, 17)
 }
 
-// Slubs go over the plain yarn, and kinks over the slubs, so that a later loop can't hide either.
+// Slubs go over the plain yarn, then kinks, and then repairs, so that a later loop can't hide them.
 fn draw_yarn(pen: Pen, made: Skein, take lies: List<Lie>) {
   if made.is_broken and edit lies.get(made.weakest) is some(gap) {
     gap = Lie { from: gap.from, to: gap.point(0.1) }
@@ -137,6 +137,8 @@ fn draw_yarn(pen: Pen, made: Skein, take lies: List<Lie>) {
   for i, lie in lies {
     if made.stretches[i].is_kinked() { wool.draw_kink(pen, made.stretches[i], lie, zoom, i) }
   }
+
+  for i, lie in lies { wool.draw_repairs(pen, made.stretches[i], lie, zoom) }
 }
 
 fn Hank.draw_marks(self, pen: Pen) {

@@ -1,6 +1,6 @@
 import test_tabs { BrowserTab, becomes_true, css }
-import ../playing { color_at, open_game, play_moves, reckless, snapping_again }
-import ../rules/darning { Run }
+import ../playing { color_at, hold, open_game, play_moves, reckless, snapping_again }
+import ../rules/darning { Run, darn }
 import ../rules/joining { rash }
 import ../rules/mills { plans, played }
 import ../rules/escapes { Escape }
@@ -27,14 +27,20 @@ test "every stretch has its own place inside the picture, however long the yarn 
   }
 }
 
-// A tag is 24 across. The longest slub reaches 17.6 from its middle, and a pigtail reaches 29.3.
+// A tag is 24 across. The longest slub reaches 17.6 from its middle, a pigtail reaches 29.3, and a
+// knot's ends don't reach that far.
 fn Hank.shows_every_tag(self) -> Bool {
   positions = @tagging.spots.map(it => it.position())
   for i, position in positions {
     if not @has_in_picture(position, 12.0) { return false }
     if positions[..i].any(other => (other - position).length() <= 24.0) { return false }
     for j, lie in @lies {
-      reach = if @made.stretches[j].is_kinked() { 29.3 } else { 17.6 }
+      reach = if @made.stretches[j].is_kinked() or @made.stretches[j].is_knotted {
+        29.3
+      } else {
+        17.6
+      }
+
       if (lie.point(0.5) - position).length() < 12.0 + reach { return false }
     }
   }
@@ -184,4 +190,27 @@ test "a join's tag is a diamond of its own color, and an escape's is round" with
     filled = corners.count(it => color_in_picture(tab, spot.position() + it, laid) == color)
     expect if i < counts.0 { filled >= 3 } else { filled <= 1 }
   }
+}
+
+test "the skein has stitches on each darn and nowhere else, and a knot at the join" with test_tabs {
+  set_time_limit(2m)
+  tab = open_game()
+  play_moves(tab, reckless)
+  tab.click("Join the yarn")
+  hold(tab, "e", 240ms)
+  play_moves(tab, snapping_again, then_wait: 3500ms)
+  var run = Run(0, reckless)
+  run.join()
+  run.hold(darn, 240)
+  run.play(snapping_again)
+  laid = Hank(Skein(run.trip))
+  var stitched = List<Size>()
+  for i, lie in laid.lies {
+    stitch = lie.point(0.5) - (lie.to - lie.from).unit() * 4.8
+    if color_in_picture(tab, stitch, laid) == wool.stitch_color { stitched.push(i) }
+  }
+
+  expect stitched == [34, 35]
+  ends = [at(5.7, 19.0), at(-5.7, -19.0)]
+  expect [33, 34].map(i => laid.shows_stretch(tab, i, ends)) == [false, true]
 }

@@ -1,12 +1,14 @@
 import random
 import test_tabs { BoundingBox, BrowserTab, css, wait }
-import ../playing { color_at, hold, open_game, play_moves }
+import ../playing { color_at, hold, open_game, play_moves, reckless }
+import ../rules/darning { Run, darn }
 import ../rules/descent { Event }
 import ../rules/mill { Mill }
 import ../rules/mills { plans, played }
 import ../rules/recording
 import ./effects { Effects }
 import ./hanging
+import ./wool
 import ./wreck { Wreck }
 
 type Pixels = Int where 100 <= it <= 4000
@@ -317,4 +319,37 @@ test "the ring is on its stretch and uncovered, on wrapped, slack, kinked or sna
     expect is_red_round(tab, spot, 9.8) and not is_red_round(tab, spot, 6.0)
     expect is_uncovered(tab, spot)
   }
+}
+
+test "after a join the ring is on its stretch and uncovered, and a darn shows on the line"
+    with test_tabs {
+  set_time_limit(2m)
+  tab = open_game(has_touch_screen: true)
+  play_moves(tab, reckless)
+  tab.click("Join the yarn")
+  var run = Run(0, reckless)
+  run.join()
+  replay = Replay { place: run.place, trip: run.trip, extras: Effects(run.trip) }
+  for (width, height, margin) in [
+    (320, 480, 0.0), (320, 568, 0.0), (568, 260, 170.4), (844, 390, 200.0), (1280, 800, 200.0),
+  ] {
+    tab.resize(width, height, pixel_ratio: 2.0)
+    wait(80ms)
+    spot = replay.stretch_on(tab, margin)
+    expect is_red_round(tab, spot, 9.8) and is_uncovered(tab, spot)
+  }
+
+  // The spindle hangs still, so the camera does too. These stretches are clear of the mark's glow.
+  var lens = Camera { width: 1280.0, height: 800.0, margin: 200.0 }
+  lens.look_at(replay.extras.focus, run.place.depth())
+  hold(tab, "e", 1640ms)
+  wait(1s)
+  run.hold(darn, 1640)
+  points = hanging.yarn_points(run.trip)
+  stitched = [24, 25, 26, 27, 28, 29].filter(i => {
+    stitch = lens.to_screen((points[i] + points[i + 1]) / 2.0 + at(0.0, 2.2))
+    color_at(tab, "#stage", stitch.x, stitch.y) == wool.stitch_color
+  })
+
+  expect stitched == [27, 28, 29] and not run.trip.yarn.stretches[26].is_darned
 }

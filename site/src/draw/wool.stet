@@ -15,6 +15,7 @@ pub table color_of(dye: Dye) -> Str {
 }
 
 pub const stitch_color = "#19c2b4"
+const outline = "#1a1020"
 const shadow = "rgb(50 25 40 / 0.36)"
 
 // Where a stretch lies. `bend` is how far its middle is from the straight line between its ends.
@@ -28,9 +29,10 @@ pub fn Lie.point(self, share: F64) -> Vector {
 pub fn draw_stretch(pen: Pen, yarn: Stretch, lie: Lie, zoom: F64, seed: Int) {
   draw_strand(pen, yarn, lie, zoom, seed)
   if yarn.is_kinked() { draw_kink(pen, yarn, lie, zoom, seed) }
+  draw_repairs(pen, yarn, lie, zoom)
 }
 
-// All of a stretch but its kink.
+// All of a stretch but its kink and its repairs.
 pub fn draw_strand(pen: Pen, yarn: Stretch, lie: Lie, zoom: F64, seed: Int) {
   color = color_of(yarn.dye)
   width = zoom * 0.5 * F64(min(yarn.fleece, 13))
@@ -73,6 +75,33 @@ pub fn draw_kink(pen: Pen, yarn: Stretch, lie: Lie, zoom: F64, seed: Int) {
   ring(pen, root + outward * 9.0, 2.6 * zoom, 3.4 * zoom, shadow)
   line(pen, root, root + outward * 6.0, 3.2 * zoom, color)
   ring(pen, root + outward * 9.0, 2.6 * zoom, 2.0 * zoom, color)
+}
+
+// A darn is two stitches across the yarn. A knot is a dark-edged ball, with two ends sticking out.
+pub fn draw_repairs(pen: Pen, yarn: Stretch, lie: Lie, zoom: F64) {
+  if not (yarn.is_darned or yarn.is_knotted) { return }
+  along = (lie.to - lie.from).unit() * zoom
+  across = along.turned()
+  middle = lie.point(0.5)
+  if yarn.is_knotted {
+    for (rim, color) in [(0.8, outline), (0.0, color_of(yarn.dye))] {
+      for side in [-1.0, 1.0] {
+        line(pen, middle, middle + (across * 10.0 + along * 3.0) * side, (2.2 + 2.0 * rim) * zoom, color)
+      }
+
+      disc(pen, middle, (5.6 + rim) * zoom, color)
+    }
+  }
+
+  if yarn.is_darned {
+    pen.begin_path()
+    for side in [-2.2, 2.2] {
+      trace(pen, middle + along * side - across * 3.4, middle + along * side + across * 3.4)
+    }
+
+    stroke(pen, 2.6 * zoom, outline)
+    stroke(pen, 1.7 * zoom, stitch_color)
+  }
 }
 
 fn draw_fuzz(pen: Pen, middle: Vector, along: Vector, width: F64, color: Str, seed: Int) {

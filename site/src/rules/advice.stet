@@ -22,7 +22,7 @@ pub fn advice_for(trip: Descent, place: Mill, is_darning: Bool = false) -> Text 
   if trip.outcome() != :underway { return "" }
   if is_darning { return while_darning(trip.hindrance()) }
   if trip.is_waiting() and not trip.watch.joins.is_empty() {
-    return "Joined. The clock waits for your next press. Darn can mend any weak yarn that's left."
+    return "Joined. The clock waits for your next press."
   }
 
   if not trip.yarn.has_fleece() {
