@@ -21,8 +21,9 @@ const loop_gap = 15.0
 const zoom = 2.2
 const tag_color = "#fff3d0"
 
-// The pegs are this far either side of the middle. A longer yarn is wound on a longer hank.
-fn peg_offset(stretches: Size) -> F64 { (F64(stretches) * 0.8).clamp(80.0, 210.0) }
+// The pegs are this far either side of the middle. A longer yarn is wound on a longer hank, which
+// keeps the skein about the shape of its picture.
+fn peg_offset(stretches: Size) -> F64 { 112.0 + 5.2 * F64(stretches).sqrt() }
 
 // The point that's this far along the winding. Each half of a loop is a straight and then a curve.
 fn point_at(distance: F64, offset: F64) -> Vector {
@@ -88,7 +89,7 @@ pub fn Hank.new(made: Skein) -> Hank {
 // The stretch that each tag's string leads to.
 fn tied_at(made: Skein) -> List<Size> { made.tags.map(it => it.at) + made.joins.map(it => it.at) }
 
-fn Hank.scale(self) -> F64 { min(1.5, height / 2.0 / F64(@tagging.half_height)) }
+fn Hank.scale(self) -> F64 { height / 2.0 / F64(@tagging.half_height) }
 
 // `wound` runs from 0 to 1 as the yarn is wound on. The result hides the mill's own mark, so the
 // ring and the tags are there from the start, on yarn that's dim until it has been wound.
@@ -114,13 +115,15 @@ fn draw_frame(pen: Pen, offset: F64, title: Str, detail: Str) {
   line(pen, at(-offset, 0.0), at(offset, 0.0), 2.0 * inner_radius - 14.0, "#8a5a30")
   line(pen, at(-offset, 0.0), at(offset, 0.0), 2.0 * inner_radius - 22.0, "#c08f55")
   for x in [-offset - 14.0, offset + 14.0] { disc(pen, at(x, 0.0), 6.0, "#5c3414") }
-  box(pen, -78.0, -27.0, 156.0, 54.0, "#f6ecd6")
+
+  // The label takes all the room between the pegs, so that it can be read on a phone.
+  box(pen, -offset, -32.0, 2.0 * offset, 64.0, "#f6ecd6")
   pen.text_align = :center
   pen.fill_style = "#3a2530"
-  pen.font = "italic 22px Georgia, serif"
-  pen.fill_text(title, 0, -1)
-  pen.font = "13px Georgia, serif"
-  pen.fill_text(detail, 0, 17)
+  pen.font = "italic 34px Georgia, serif"
+  pen.fill_text(title, 0, -3)
+  pen.font = "27px Georgia, serif"
+  pen.fill_text(detail, 0, 24, max_width: 2.0 * offset - 12.0)
 }
 
 // Slubs go over the plain yarn, then kinks, and then repairs, so that a later loop can't hide them.

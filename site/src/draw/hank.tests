@@ -214,3 +214,31 @@ test "the skein has stitches on each darn and nowhere else, and a knot at the jo
   ends = [at(5.7, 19.0), at(-5.7, -19.0)]
   expect [33, 34].map(i => laid.shows_stretch(tab, i, ends)) == [false, true]
 }
+
+test "with a few tags, a skein of any length fills most of its picture's width" {
+  size = each(12, 18, 30, 53, 80, 119, 200, 300, 900)
+  var stretches = even_yarn(size)
+  stretches[size - 1].twist = each(60, 150)
+  laid = hank_of(stretches, [0, size / 2, size - 1])
+
+  // The frame's ends stand in for the yarn, if that's too short to go round them.
+  across =
+    laid.lies.map(it => it.point(0.5).x.abs() + 5.0) + [peg_offset(size) + inner_radius - 7.0]
+  expect laid.shows_every_tag() and across.any(it => 2.0 * it * laid.scale() > width * 0.72)
+}
+
+// Each line used to be under 45 pixels wide here.
+test "on the smallest phone, both lines of the label are large enough to read" with test_tabs {
+  set_time_limit(2m)
+  tab = open_game(width: 320, height: 480)
+  play_moves(tab, reckless, then_wait: 3500ms)
+  skein = tab.bounding_box(css("#skein"))
+  for y in [-4.0, 10.0] {
+    inked = List
+      .filled_by(121, i => F64(i) - 60.0)
+      .filter(
+        x => tab.color_at(css("#skein"), skein.width / 2.0 + x, skein.height / 2.0 + y).r < 120
+      )
+    expect 60.0 < inked[inked.size - 1] - inked[0] < 110.0
+  }
+}

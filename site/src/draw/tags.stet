@@ -47,9 +47,9 @@ pub fn place(knots: [Vector], yarn: Outline) -> Tagging {
   claim yarn.reach <= result.half_height
   claim (yarn.offset + yarn.reach) * 17 <= result.half_height * 36
 
-  // There's room for at least one row of tags all the way round.
-  outer = yarn.reach + radius
-  var rows = max(outer, (yarn.offset + outer) * 17 / 36).ceil_div(grid)
+  // There's room for a row of tags above and below. At the ends they go in the corners, so the yarn
+  // can have the picture's whole width.
+  var rows = max(yarn.reach + radius, (yarn.offset + yarn.reach) * 17 / 36 - radius).ceil_div(grid)
   loop {
     half_height = rows * grid + radius + 1
     if hand_out(knots, free_spots(rows, yarn)) is some(spots) {
