@@ -83,20 +83,31 @@ fn story_of_join(join: Join) -> Text {
 fn wind_on(canvas: HTMLCanvasElement) {
   laid = Hank(Skein(game.trip))
   if Window.matches_media("(prefers-reduced-motion: reduce)") { return paint(canvas, laid, 1.0) }
-  paint(canvas, laid, 0.0)
+  sheet = sheet_for(canvas, laid)
+  paint(canvas, laid, 0.0, sheet: sheet)
   start = await Window.next_frame()
   var wound = 0.0
   while wound < 1.0 {
     wound = min(1.0, (await Window.next_frame() - start) / winding_ms)
-    paint(canvas, laid, wound)
+    paint(canvas, laid, wound, sheet: sheet)
   }
 }
 
-fn paint(canvas: HTMLCanvasElement, laid: Hank, wound: F64) {
+fn sheet_for(canvas: HTMLCanvasElement, laid: Hank) -> HTMLCanvasElement? {
+  sheet = document.create_element("canvas")
+  sheet.width = canvas.width
+  sheet.height = canvas.height
+  pen = try sheet.get_context("2d")
+  pen.scale(sharpness, sharpness)
+  laid.draw_sheet(pen)
+  sheet
+}
+
+fn paint(canvas: HTMLCanvasElement, laid: Hank, wound: F64, sheet: HTMLCanvasElement? = none) {
   pen = canvas.get_context("2d") else return
   pen.set_transform(sharpness, 0, 0, sharpness, 0, 0)
   detail = "{words.meters(game.trip.yarn.length())} in {words.seconds(game.trip.milliseconds())}"
-  laid.draw(pen, game.place.plan.name, detail, wound)
+  laid.draw(pen, game.place.plan.name, detail, wound, sheet)
 }
 
 fn save_picture() {

@@ -91,18 +91,30 @@ fn tied_at(made: Skein) -> List<Size> { made.tags.map(it => it.at) + made.joins.
 
 fn Hank.scale(self) -> F64 { height / 2.0 / F64(@tagging.half_height) }
 
+fn Hank.center_in_picture(self, pen: Pen) {
+  pen.translate(width / 2.0, height / 2.0)
+  pen.scale(@scale(), @scale())
+}
+
+// Draws just the yarn. Stretches overlap, so they'd look beaded if they were dimmed one at a time,
+// and `draw` dims a whole sheet of them instead.
+pub fn Hank.draw_sheet(self, pen: Pen) {
+  @center_in_picture(pen)
+  draw_yarn(pen, @made, @lies)
+}
+
 // `wound` runs from 0 to 1 as the yarn is wound on. The result hides the mill's own mark, so the
 // ring and the tags are there from the start, on yarn that's dim until it has been wound.
-pub fn Hank.draw(self, pen: Pen, title: Str, detail: Str, wound: F64) {
+pub fn Hank.draw(self, pen: Pen, title: Str, detail: Str, wound: F64, sheet: HTMLCanvasElement?) {
   box(pen, 0.0, 0.0, width, height, "#171020")
   glow(pen, at(width, height) / 2.0, width * 0.55, "150 90 130", 0.36)
   pen.save()
-  pen.translate(width / 2.0, height / 2.0)
-  pen.scale(@scale(), @scale())
+  @center_in_picture(pen)
   draw_frame(pen, peg_offset(@lies.size), title, detail)
-  if wound < 1.0 {
+  if wound < 1.0 and sheet is some(all_yarn) {
+    (across, down) = (width / @scale(), height / @scale())
     pen.global_alpha = 0.4
-    draw_yarn(pen, @made, @lies)
+    pen.draw_image(all_yarn, -across / 2.0, -down / 2.0, across, down)
     pen.global_alpha = 1
   }
 

@@ -4,6 +4,7 @@ import ../rules/darning { Run, darn }
 import ../rules/joining { rash }
 import ../rules/mills { plans, played }
 import ../rules/escapes { Escape }
+import ../rules/recording { demos }
 import ../rules/skein { Tag }
 
 fn hank_of(stretches: List<Stretch>, tied_at: [Size]) -> Hank {
@@ -240,5 +241,22 @@ test "on the smallest phone, both lines of the label are large enough to read" w
         x => tab.color_at(css("#skein"), skein.width / 2.0 + x, skein.height / 2.0 + y).r < 120
       )
     expect 60.0 < inked[inked.size - 1] - inked[0] < 110.0
+  }
+}
+
+// Neighbors overlap near the ends of a stretch, but not at 0.35 of the way along it.
+test "yarn that's still to wind on is dimmed evenly" with test_tabs {
+  set_time_limit(2m)
+  tab = open_game()
+  play_moves(tab, demos[0], then_wait: 0s)
+  expect becomes_true(3s, () => tab.is_visible("Safe in the basket"))
+  laid = Hank(Skein(played(0, demos[0])))
+  for i in 100..110 {
+    reds = [0.22, 0.35, 0.8, 0.92].map(share => {
+      color_in_picture(tab, laid.lies[i].point(share), laid)[1..3].parse_digits(16)
+        else panic("no color")
+    })
+
+    expect reds.all(it => 60 < it < 170 and (it - reds[1]).abs() <= 6)
   }
 }
