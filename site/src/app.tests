@@ -245,3 +245,9 @@ test "a descent has three joins, and the next has three more" {
   play_moves(tab, rash)
   expect tab.texts(css("dialog .primary small")) == ["3 left"]
 }
+
+test "the menu teaches both repairs, without scrolling on a laptop" {
+  tab = open_menu(width: 1280, height: 800)
+  expect tab.has_text(css(".menu"), "Hold Darn") and tab.has_text(css(".menu"), "Join snapped yarn")
+  expect tab.bounding_boxes(css(".menu li")).all(it => it.y + it.height <= 800.0)
+}

@@ -35,12 +35,14 @@ p { margin: 0; font-size: 0.95rem; color: var(--faint) }
 
 #play { min-height: 46px; font-size: 1.05rem }
 
-ul { display: grid; gap: 9px; margin: 0; padding: 0; font-size: 0.85rem; line-height: 1.35; color: var(--faint) }
+ul { display: grid; gap: 7px; margin: 0; padding: 0; font-size: 0.85rem; line-height: 1.35; color: var(--faint) }
 li { display: grid; grid-template-columns: 22px 1fr; align-items: center; gap: 10px; margin: 0 }
 i { width: 20px; height: 20px; border-radius: 50% }
 .thin { border: 3px solid var(--mark) }
 .beam { height: 10px; border-radius: 5px; background: #dd9a43; rotate: 35deg }
 .tuft { background: #84b8ee; box-shadow: 0 0 8px #84b8ee }
+.darn { height: 12px; border-radius: 0; background: repeating-linear-gradient(90deg, var(--stitch) 0 4px, transparent 4px 8px), linear-gradient(var(--wool) 0 0) center / 100% 6px no-repeat }
+.join { border-radius: 0; background: var(--stitch); clip-path: polygon(50% 0, 100% 50%, 50% 100%, 0 50%) }
 
 @media (max-width: 700px) and (orientation: portrait) {
   .menu { inset: var(--demo-height) 0 0; width: auto; gap: 12px; padding: 14px 18px }

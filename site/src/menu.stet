@@ -44,6 +44,8 @@ pub view Menu() {
         "Brush golden beams for spin. Too little leaves the yarn loose, and too much kinks it."
       </li>
       <li><i class="tuft"></i>"Gather tufts for more fleece, and land in the basket."</li>
+      <li><i class="darn"></i>"Hold Darn (E) to mend the marked stretch."</li>
+      <li><i class="join"></i>"Join snapped yarn up to three times, at 10{words.tie}s each."</li>
     </ul>
   </section>
 }
