@@ -86,7 +86,13 @@ pub fn draw_repairs(pen: Pen, yarn: Stretch, lie: Lie, zoom: F64) {
   if yarn.is_knotted {
     for (rim, color) in [(0.8, outline), (0.0, color_of(yarn.dye))] {
       for side in [-1.0, 1.0] {
-        line(pen, middle, middle + (across * 10.0 + along * 3.0) * side, (2.2 + 2.0 * rim) * zoom, color)
+        line(
+          pen,
+          middle,
+          middle + (across * 10.0 + along * 3.0) * side,
+          (2.2 + 2.0 * rim) * zoom,
+          color,
+        )
       }
 
       disc(pen, middle, (5.6 + rim) * zoom, color)

@@ -127,7 +127,7 @@ pub fn Descent.join(edit self, place: Mill) {
   claim if joins { @yarn.strength() >= 60 and @watch.close_call is none }
 
   // Nothing that was won is lost, and the snap isn't listed as an escape.
-  claim @tufts == old @tufts and @yarn.collected == old @yarn.collected
+  claim identical(@tufts, old @tufts) and @yarn.collected == old @yarn.collected
   claim escapes.keeps_escapes(old @watch.escapes, @watch.escapes)
   claim @watch.escapes.size == old @watch.escapes.size
 
@@ -161,7 +161,15 @@ pub fn Descent.join(edit self, place: Mill) {
 
 // Joins the yarn at the first perch where that can be done. With none, it's joined at the leader.
 fn join_at_first(edit line: Yarn, perches: [Perch]) -> Perch? {
+  proved require line.snap is not none
+  claim line.snap is none and line.collected == old line.collected and line.strength() >= 60
+  claim if old line.snap is some(snap) {
+    yarn.is_joined(old line.stretches, line.stretches, snap.at)
+  }
+
   for candidate in perches {
+    invariant identical(line, old line)
+
     kept = line.stretches_to_reach(candidate.line_length()) else continue
     if line.join(kept) { return candidate }
   }
