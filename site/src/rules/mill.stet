@@ -84,6 +84,13 @@ pub fn Mill.hook(self) -> Vector { at(@plan.hook, hook_height) }
 
 pub fn Mill.room_at(self, y: F64) -> Size { @rooms.find_last_where(room => room.top <= y) else 0 }
 
+// Whether this height is past the middle of the floor over a room, and of no later floor. The first
+// room has no floor over it.
+pub spec fn Mill.is_room_at(self, number: Size, y: F64) -> Bool {
+  (number == 0 or (number < @rooms.size and @rooms[number].top <= y))
+    and every later, room in @rooms { later <= number or not (room.top <= y) }
+}
+
 pub fn Mill.is_in_basket(self, point: Vector) -> Bool {
   (point.x - @basket.x).abs() < basket_width / 2.0 and point.y > @basket.y - basket_depth / 2.0
 }
