@@ -10,13 +10,14 @@ const least_height = 780.0
 const least_ground = 90.0
 
 // The sizes are in CSS pixels, and `focus` is the point of the mill that's in the middle. The mill
-// keeps out of the margin on either side. It does go under the page's advice, which covers `foot`
-// pixels at the bottom.
+// keeps out of the margin on either side. It does go under a room's sign, which covers `head` pixels
+// at the top, and under the page's advice, which covers `foot` pixels at the bottom.
 pub data Camera {
   width: F64,
   height: F64,
   focus: Vector = Vector {},
   margin: F64 = 0.0,
+  head: F64 = 0.0,
   foot: F64 = 0.0,
 }
 

@@ -14,8 +14,8 @@ const edge_margin = 20.0
 // The ring's outer edge is just inside this.
 const mark_radius = 13.0
 
-// Where the mark goes on the screen. If its stretch is out of sight, or under the advice, it waits
-// at the nearest edge of what can be seen.
+// Where the mark goes on the screen. If its stretch is out of sight, or under a sign or the
+// advice, it waits at the nearest edge of what can be seen.
 data Placement { position: Vector, centimeters_above: F64 }
 
 fn placement(stretch: Vector, lens: Camera) -> Placement {
@@ -24,7 +24,7 @@ fn placement(stretch: Vector, lens: Camera) -> Placement {
   // Slack or broken yarn can stray into a wall.
   side = lens.margin + mark_radius
   x = max(side, min(exact.x, lens.width - side))
-  y = max(edge_margin, min(exact.y, lens.clear_height() - edge_margin))
+  y = max(lens.head + edge_margin, min(exact.y, lens.clear_height() - edge_margin))
   Placement { position: at(x, y), centimeters_above: (y - exact.y) / lens.scale() }
 }
 

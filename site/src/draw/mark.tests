@@ -32,6 +32,16 @@ test "the mark is on the thin stretch, and says how far off it is when it's out 
   expect caption(trip, placement(point, far)) == "Weakest · 108 g · 2.5\u{a0}m up"
 }
 
+test "under a sign, the mark waits below the board and says how far off its stretch is" {
+  trip = played(0, "22bbb222")
+  point = marked_point(trip, hanging.yarn_points(trip))
+  bare = Camera { width: 844.0, height: 780.0, focus: point + at(0.0, 365.0) }
+  expect placement(point, bare).position == at(422.0, 25.0)
+  signed = Camera { ..bare, head: 48.0 }
+  expect placement(point, signed).position == at(422.0, 68.0)
+  expect caption(trip, placement(point, signed)) == "Weakest · 108 g · 0.4\u{a0}m up"
+}
+
 test "the tag never covers the mark, even on a narrow phone" {
   beside = at(F64(each(0..=16)) * 20.0, each(20.0, 300.0, 480.0))
   center = tag_center(beside, 95.0, Camera { width: 320.0, height: 500.0 })
@@ -58,21 +68,28 @@ test "the canvas always has the mark, which moves to a weaker stretch and waits 
 
 type Percent = Int where 0 <= it <= 100
 
-test "the mark and its tag keep clear of each other, the panels and the advice" (
+test "the mark and its tag keep clear of each other, the panels, a sign and the advice" (
   x: i16,
   y: i16,
   text_width: u8,
   foot: Percent,
 ) {
-  (width, height, margin) = each((320.0, 370.0, 0.0), (568.0, 320.0, 170.4), (1280.0, 800.0, 200.0))
-  lens = Camera { width, height, margin, foot: F64(foot), focus: at(400.0, 0.0) }
+  (width, height, margin) = each(
+    (320.0, 260.0, 0.0),
+    (320.0, 370.0, 0.0),
+    (568.0, 260.0, 170.4),
+    (568.0, 320.0, 170.4),
+    (1280.0, 800.0, 200.0),
+  )
+  head = each(0.0, 48.0)
+  lens = Camera { width, height, margin, head, foot: F64(foot), focus: at(400.0, 0.0) }
   spot = placement(at(F64(x), F64(y)), lens).position
   half = half_of_tag(F64(text_width), lens)
   center = tag_center(spot, half, lens)
   (left, right) = (center - at(half, 0.0), center + at(half, 0.0))
   for (point, radius) in [(spot, 12.75), (left, 10.5), (right, 10.5)] {
     expect margin + radius <= point.x <= width - margin - radius
-    expect radius <= point.y <= height - F64(foot) - radius
+    expect head + radius <= point.y <= height - F64(foot) - radius
   }
 
   expect (spot - spot.nearest_on(left, right)).length() > 12.75 + 10.5
