@@ -26,6 +26,8 @@ main { position: fixed; inset: 0; overflow: hidden; background: var(--ink); colo
 .tools { display: flex; justify-content: space-between; margin: 8px -6px -6px }
 .tools button { color: var(--faint); background: none }
 
+.signpost { position: absolute; inset: 0 0 auto; display: flex; justify-content: center; pointer-events: none }
+
 .advice { position: absolute; inset: auto calc(var(--panel-width) + 26px) 12px; margin: 0; text-align: center; pointer-events: none }
 .advice span { display: inline-block; padding: 7px 16px; border-radius: 16px; line-height: 1.3; background: #1a1322e0 }
 
@@ -40,6 +42,7 @@ main { position: fixed; inset: 0; overflow: hidden; background: var(--ink); colo
   .panel.left { grid-area: left }
   .panel.right { grid-area: right; display: flex; justify-content: space-between; align-items: center; padding-block: 2px 0 }
   .tools { margin: 0 -8px 0 0 }
+  .signpost { position: static; grid-area: stage; align-self: start }
   .advice { position: static; grid-area: stage; align-self: end; padding: 8px }
 }
 

@@ -8,6 +8,7 @@ import ./gauges { Gauges, Progress }
 import ./menu { Menu }
 import ./pads { Pads }
 import ./rules/advice { advice_for }
+import ./signboard { Signboard }
 import ./sound
 import ./stage { Stage }
 
@@ -64,6 +65,7 @@ view Panels() {
       </button>
     </div>
   </div>
+  <Signboard/>
   <p class="advice" role="status">
     if not @advice.is_empty() { <span>{@advice}</span> }
   </p>

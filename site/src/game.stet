@@ -6,6 +6,7 @@ import ./rules/descent { Controls, Descent, Event }
 import ./rules/mill { Mill }
 import ./rules/mills { plans }
 import ./rules/recording
+import ./rules/signs { Sign }
 import ./rules/spinner { tick_ms }
 import ./sound
 
@@ -20,6 +21,7 @@ pub var mill_number: Size = 0
 pub var place = Mill(plans[0])
 pub var trip = Descent(@place)
 pub var extras = Effects(@trip)
+pub var sign = Sign(@trip, @place)
 
 // Time that has passed, but doesn't yet add up to a tick.
 var owed_ms = 0.0
@@ -73,9 +75,10 @@ fn reset() {
   settle()
 }
 
-// Clears away all that's left of the last ending.
+// Clears away all that's left of the last ending, and puts up the sign for where the spindle hangs.
 fn settle() {
   @extras = Effects(@trip)
+  @sign = Sign(@trip, @place)
   @owed_ms = 0.0
   @ms_since_end = 0.0
 }
@@ -134,6 +137,7 @@ fn tick() {
   @trip.step(@place, if @phase == :menu { demo_controls() } else { controls.wanted }, edit events)
   for event in events { @extras.react(event, @trip) }
   if @phase == :menu { return }
+  @sign.follow(@trip, @place)
   for event in events { sound.react(event, @trip) }
   sound.follow_strain(@trip)
 }

@@ -5,6 +5,9 @@ import ./draw/camera { Camera }
 import ./draw/scene
 import ./game
 
+// In CSS pixels, as it was last drawn.
+pub var mill_width = 0.0
+
 pub view Stage() {
   <canvas id="stage" role="img" aria-label="The mill" on.mount={await animate(element)}></canvas>
 }
@@ -14,7 +17,7 @@ fn animate(canvas: HTMLCanvasElement) {
   loop {
     _ = await Window.next_frame()
 
-    // This frame's advice has to be on the page before it can be measured.
+    // This frame's sign and advice have to be on the page before they can be measured.
     await next_draw()
     (width, height) = (canvas.client_width, canvas.client_height)
     ratio = min(window.device_pixel_ratio, 2.0)
@@ -25,9 +28,11 @@ fn animate(canvas: HTMLCanvasElement) {
       width: F64(width),
       height: F64(height),
       margin: margin(F64(width)),
+      head: page.rect("#sign")?.height else 0.0,
       foot: foot(),
     }
 
+    @mill_width = lens.mill_width()
     lens.look_at(game.extras.focus, game.place.depth())
     scene.draw(pen, game.place, game.trip, game.extras, lens)
   }

@@ -10,8 +10,8 @@ const least_height = 780.0
 const least_ground = 90.0
 
 // The sizes are in CSS pixels, and `focus` is the point of the mill that's in the middle. The mill
-// keeps out of the margin on either side. It does go under a room's sign, which covers `head` pixels
-// at the top, and under the page's advice, which covers `foot` pixels at the bottom.
+// keeps out of the margin on either side. It does go under a room's sign, which covers `head`
+// pixels at the top, and under the page's advice, which covers `foot` pixels at the bottom.
 pub data Camera {
   width: F64,
   height: F64,
@@ -27,6 +27,9 @@ pub fn Camera.clear_height(self) -> F64 { @height - @foot }
 pub fn Camera.scale(self) -> F64 {
   max(0.01, min((@width - 2.0 * @margin) / least_width, @height / least_height))
 }
+
+// How wide the mill is on the screen, with its walls.
+pub fn Camera.mill_width(self) -> F64 { least_width * @scale() }
 
 pub fn Camera.to_screen(self, point: Vector) -> Vector {
   (point - @focus) * @scale() + at(@width, @height) / 2.0

@@ -127,7 +127,7 @@ fn Replay.stretch_on(self, tab: BrowserTab, margin: F64) -> Vector {
 // What the page lays over the canvas, in the canvas's own pixels.
 fn overlays(
   tab: BrowserTab,
-  selector: Str = ".panel, .advice span, .pads button, dialog",
+  selector: Str = ".panel, #sign, .advice span, .pads button, dialog",
 ) -> List<BoundingBox> {
   stage = tab.bounding_box(css("#stage"))
   tab.bounding_boxes(css(selector))
@@ -183,6 +183,36 @@ test "the advice covers neither the mark nor its tag, when the stretch is on the
   }
 }
 
+test "a sign covers neither the mark nor its tag, which go back to the edge when it comes down"
+    with test_tabs {
+  set_time_limit(2m)
+  moves = recording.demos[0][..27] + "555555"
+  tab = open_game()
+  play_moves(tab, moves, then_wait: 0s)
+  var replay = Replay(0)
+  replay.play(moves, moves.size * 6)
+  for (signs, y) in [(1, 68.0), (0, 20.0)] {
+    tab.press("p")
+    expect tab.count(css("#sign")) == signs
+    for (width, height, margin) in [
+      (320, 480, 0.0), (844, 390, 200.0), (1280, 800, 200.0), (568, 260, 170.4),
+    ] {
+      tab.resize(width, height)
+      wait(40ms)
+      stretch = replay.stretch_on(tab, margin)
+      spot = at(stretch.x, y)
+      expect stretch.y < y and is_red_round(tab, spot, 9.5) and is_uncovered(tab, spot)
+
+      // The tag is beside the mark or under it.
+      expect [y, y + 27.0].sum(row => lettering_in(tab, row, margin, F64(width) - margin)) > 10
+    }
+
+    tab.press("p")
+    wait(2s)
+    replay.play(moves, 50)
+  }
+}
+
 test "pausing doesn't hide the mark" with test_tabs {
   moves = "22bbb222"
   tab = open_game(width: 320, height: 568)
@@ -195,7 +225,7 @@ test "pausing doesn't hide the mark" with test_tabs {
   expect tab.is_visible("Paused") and is_red_round(tab, spot, 9.8) and is_uncovered(tab, spot)
 }
 
-test "in a window of any shape, only the advice lies over the mill, even in a pause"
+test "in a window of any shape, only a sign and the advice lie over the mill, even in a pause"
     with test_tabs {
   set_time_limit(3m)
   has_touch_screen = each(false, true)

@@ -3,6 +3,7 @@ import random
 import ./darning { Run }
 import ./descent { Controls }
 import ./joining { rash }
+import ./mill
 import ./mills { plans }
 import ./perch { wild_moves }
 import ./recording { controls_at, demos, ticks_a_beat }
@@ -104,7 +105,7 @@ test "after a join, the rooms below count as not yet reached" {
     == [(634, ""), (650, "Carding room: Room 2 of 3 · 65.0 s")]
 }
 
-test "a clean descent announces each room once and in order, and a landing takes the sign down" {
+test "a clean descent announces each room once, and in order" {
   number = each(0..plans.size)
   var game = Signed(number, "")
   signs = [game.shown()] + game.changes(demos[number] + "5555").map(it => it.1)
@@ -116,6 +117,17 @@ test "a clean descent announces each room once and in order, and a landing takes
   }
 
   expect game.run.trip.outcome() == :landed and game.shown() == ""
+}
+
+// The recordings all take over 3 s in the last room, so this mill has its basket under the hatch.
+test "a landing takes the sign down before its 3 s are up" {
+  loft = plans[0].storeys[0]
+  cellar = mill.Storey { ..loft, name: "Cellar", height: 200.0, tufts: [] }
+  place = Mill(mill.Plan { ..plans[0], storeys: [loft, cellar] })
+  trip = Descent(place)
+  var game = Signed { run: Run { place, trip }, sign: Sign(trip, place) }
+  expect game.changes("2".repeat(20)) == [(21, "Cellar: Room 2 of 2 · 2.1 s"), (36, "")]
+  expect game.run.trip.outcome() == :landed
 }
 
 // What the sign should say, worked out afresh from the spindle's height at each tick since the
