@@ -94,6 +94,12 @@ pub fn Effects.draw_specks(self, pen: Pen) {
   }
 }
 
+// A note drifts up, but stops short of a sign, which would hide it in a short window.
+fn Note.on_screen(self, lens: Camera) -> Vector {
+  spot = lens.to_screen(@position) - at(0.0, 44.0 + 26.0 * @age)
+  if lens.head > 0.0 { at(spot.x, max(spot.y, lens.head + 16.0)) } else { spot }
+}
+
 // These are in the screen's own pixels.
 pub fn Effects.draw_notes(self, pen: Pen, lens: Camera) {
   pen.font = "700 15px system-ui, sans-serif"
@@ -101,7 +107,7 @@ pub fn Effects.draw_notes(self, pen: Pen, lens: Camera) {
   pen.stroke_style = "#1a1020"
   pen.line_width = 4
   for note in @notes {
-    spot = lens.to_screen(note.position) - at(0.0, 44.0 + 26.0 * note.age)
+    spot = note.on_screen(lens)
     margin = pen.measure_text(note.text).width / 2.0 + 8.0
     x = max(margin, min(spot.x, lens.width - margin))
     pen.global_alpha = min(1.0, 3.0 * (note_seconds - note.age))
