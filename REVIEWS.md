@@ -57,3 +57,71 @@ phone shows. Moves are written as in the recordings, and each bug was seen in Ch
 - Pictures of the game in windows from 320 by 372 and 480 by 310 to 1280 by 800.
 
 No other browser, real phone or sound was tried.
+
+## 2027-01-09, at f3acc48
+
+This second review looked where the first didn't: a second press or finger, the browser's own
+settings, large windows and the sound. Again no bug was found in the rules or the records. Each of
+the four below was seen in the released site, in Chromium. The first review's three are still open.
+
+### Bugs, worst first
+
+1. **Pressing Enter twice on "Join the yarn" or "Carry on" throws the descent away,** if Restart
+   was clicked before it began.
+   - Input: start Teasel Mill, click Restart with the mouse, and play `2aaa888` on the keyboard. At
+     the result, press Enter twice, 0.2 s apart. Or, after that click, play, press P, and press
+     Enter twice.
+   - Right: the yarn is joined, at 11.6 s with 1 of 5 tufts, and waits for the next press. That's
+     what the same two presses do without the earlier click. The player asked to keep the descent.
+   - Seen: the second Enter restarts, with no warning. The clock says 0.0 s, and the tufts 0 of 5.
+2. **On a touch screen, Pause does nothing while a thumb is on a control.**
+   - Input: start Lark Mill at 390 by 844 or 844 by 390. Hold Let out with one thumb, and at 0.8 s
+     tap Pause with the other.
+   - Right: the game pauses. It's played with two thumbs, and P pauses while a key is held.
+   - Seen: the tap is lost. A second later the clock says 1.9 s, and the yarn is 3.1 m and growing.
+     Restart and Sound ignore the tap too. All three work once the first thumb is lifted.
+3. **With larger text, Pause goes off a phone's screen.**
+   - Input: set the browser's font size to 20 pixels, in place of 16, and start Lark Mill at 360 by
+     640 with touch. Or set it to 24, at 390 by 844.
+   - Right: Pause can be seen. On a phone it's the only way from a descent to the menu, short of a
+     snap, a landing or leaving the page.
+   - Seen: at 20 only a sliver of its icon shows, and at 24 none does. The page doesn't scroll. At
+     24 the figures also run together, as "YARNTUFTS" over "2.1 m1 of 3".
+4. **In high contrast, the chosen mill's name can't be read, and the gauges' bars go blank.**
+   - Input: open the menu at 1280 by 800 with `forced-colors: active`, which is what Windows'
+     contrast themes turn on. Then start Lark Mill, and play `bbbbbbbb5`.
+   - Right: the chosen mill is as plain as the other four, and the bars show how full they are.
+   - Seen: "Lark Mill" is white on cream in the light theme, and black on near black in the dark
+     one. The pull's bar shows little but the line at the yarn's strength. The figures can still be
+     read. In the light theme, Sound's icon all but vanishes.
+
+### For the owner to decide
+
+- **Should Esc give up a descent that could be joined?** Everywhere else it pauses or carries on.
+  In Teasel Mill, play `2aaa888`, and press Esc at the result. The menu opens, and the descent is
+  gone for good, with its three joins.
+- **Should Sound and Restart work in a pause?** They stay in sight, and M and R do work. But a click
+  on either only ends the pause, so a player who pauses to turn the sound off sets the clock going,
+  with the sound still on.
+- **Should a double tap on "Join the yarn" start the clock?** At 844 by 390 and 568 by 320, Darn is
+  under that button. At the first size, the second tap pressed it, and the clock ran on.
+- **Should the advice send a player to a beam that's out of reach?** In Lark Mill, play `4` and wait
+  95 s. It says "Climb or swing to a golden beam", but the loft has none. The way is to let out.
+
+### What was tried
+
+- 6,000 more wild descents, with 1,267 landings and 3,115 joins. The spindle changed rooms only by a
+  hatch, and landed only over the basket's rim. No tuft was gathered through a floor, and no join
+  went forward or passed up a floor for want of yarn.
+- All five demos on the released site's keyboard. Lark Mill's gave the same result at five frame
+  rates, from 12.5 to 250 a second.
+- The gauges and buttons in 29 windows, from 320 by 480 to 3440 by 1440 and 1080 by 1920, at three
+  font sizes. At the usual size none overlapped or left the screen. Nor did they on five phones'
+  screens with the clock past 1,000 s.
+- What lies under each of a snap's buttons for a second tap, a click outside each dialog, and
+  storage that's refused, where the sound's setting and the records last for the visit.
+- Counting the tones: there were none in the demo, in a pause, or with the sound off.
+- Ten minutes of Old Titan's demo, over which the page's memory stayed at about 3 MB.
+
+Touch, the font size and high contrast were emulated. No other browser or real phone was tried, and
+nobody listened to the sound.
