@@ -53,3 +53,61 @@ test "nor does a second Enter on Carry on, but Tab and Enter still work a tool" 
   tab.press("enter")
   expect time_shown(tab) == "0.0 s"
 }
+
+type Use = clicked | tapped | dragged_off | tabbed_to | entered
+
+fn Use.work(self, tab: BrowserTab, tool: Str) {
+  match self {
+    :clicked => tab.click(tool)
+    :tapped => tab.tap(tool)
+    :dragged_off => {
+      tab.hover(tool)
+      tab.pointer_down()
+      tab.point_at(css("#stage"), 400.0, 200.0)
+      tab.pointer_up()
+    }
+    :tabbed_to => tab_to(tab, tool)
+    :entered => {
+      tab_to(tab, tool)
+      tab.press("enter")
+    }
+  }
+
+  if tab.is_visible("Paused") { tab.press("enter") }
+}
+
+// All that a tool can change: the clock, the sound, and whether a dialog is open.
+fn state_of(tab: BrowserTab) -> (Text, Text?, Int) {
+  (time_shown(tab), tab.attribute("Sound", "aria-pressed"), tab.count(css("dialog")))
+}
+
+fn expect_enter_to_do_nothing(tab: BrowserTab) {
+  before = state_of(tab)
+  tab.press("enter")
+  expect state_of(tab) == before
+}
+
+test "whichever tool was used, and however, Enter works it only straight after going to it by Tab" {
+  set_time_limit(3m)
+  way = each(Use.all)
+  tab = open_game(mill: "Teasel Mill")
+  for tool in ["Sound", "Restart", "Pause"] {
+    way.work(tab, tool)
+    play_moves(tab, rash[..1], then_wait: 0s)
+    if way is not :tabbed_to | :entered { expect_enter_to_do_nothing(tab) }
+    tab.press("p")
+    tab.press("enter")
+    expect_enter_to_do_nothing(tab)
+
+    // The wreck is shown for a moment before the result, and an eager player presses Enter then.
+    tab.press("r")
+    way.work(tab, tool)
+    play_moves(tab, rash, then_wait: 0s)
+    expect_enter_to_do_nothing(tab)
+    wait(2s)
+    tab.press("enter")
+    expect_enter_to_do_nothing(tab)
+    expect time_shown(tab) == "11.6 s"
+    tab.press("r")
+  }
+}
