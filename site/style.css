@@ -16,7 +16,7 @@
 }
 
 /* On a wide screen the mill fills the window, and the panels float in the sky on either side. */
-main { position: fixed; inset: 0; overflow: hidden; background: var(--ink); color: var(--wool) }
+main { position: fixed; inset: 0; overflow: hidden; outline: none; background: var(--ink); color: var(--wool) }
 #stage { position: absolute; inset: 0; width: 100%; height: 100%; max-width: none }
 
 .panel { position: absolute; top: 12px; width: var(--panel-width); padding: 14px; border-radius: 14px; background: #1a1322d9 }

@@ -14,6 +14,8 @@ import ./stage { Stage }
 
 view Page() {
   <main
+    id="game"
+    tabindex="-1"
     class="dark"
     class.at-menu={game.phase == :menu}
     on.keydown={press_key(event)}
@@ -34,7 +36,8 @@ view Panels() {
   <div class="panel left"><Gauges/></div>
   <div class="panel right">
     <Progress/>
-    <div class="tools">
+    // Only Tab gives a tool the focus. If a click did, a later Enter would work it again.
+    <div class="tools" on.mousedown.prevent={}>
       <button
         class="ghost icon"
         aria-label="Sound"

@@ -1,4 +1,5 @@
 // The game that's being played, and the loop that moves it on.
+import browser
 import ./controls
 import ./draw/effects { Effects }
 import ./records
@@ -83,10 +84,15 @@ fn settle() {
   @ms_since_end = 0.0
 }
 
-// A dialog may take the focus, and then the page wouldn't hear a key being let go.
 fn enter(next: Phase) {
   @phase = next
+
+  // A dialog may take the focus, and then the page wouldn't hear a key being let go.
   controls.release_all()
+
+  // A tool that kept the focus would be worked by a stray Enter. A dialog gives the focus back to
+  // where it found it, so this can't wait until one has opened, as `Window.focus` would.
+  document.element("main#game").focus()
 }
 
 task pause_when_away {
