@@ -1,5 +1,5 @@
 import test_tabs { BrowserTab, css, wait }
-import ./playing { open_game, time_shown }
+import ./playing { hold, open_game, time_shown }
 
 with test_tabs
 
@@ -41,4 +41,63 @@ test "so can Sound and Restart, but a finger that slides off does nothing" {
   tap_with_second_finger(tab, "Restart")
   wait(1s)
   expect tab.texts(css("#time, #length, #tufts")) == ["0.0 s", "1.2 m", "0 of 3"]
+}
+
+// When another finger is down, as against the one that's on the tool.
+type Company = alone | throughout | lifts_first | lands_later | comes_and_goes
+type Stroke = still | wobbles | slips_off | slides_off_and_back | is_interrupted
+
+fn touch(tab: BrowserTab, tool: Str, stroke: Stroke, company: Company) {
+  if company is :throughout | :lifts_first { tab.finger_down("Darn", 20.0, 20.0) }
+  tab.finger_down(tool, 15.0, 38.0, finger: 2)
+  if company is :lands_later | :comes_and_goes { tab.finger_down("Darn", 20.0, 20.0) }
+  if company is :lifts_first | :comes_and_goes { tab.finger_up() }
+  match stroke {
+    :still => {}
+    :wobbles => tab.finger_move(tool, 25.0, 8.0, finger: 2)
+
+    // This is so short a way that the browser would still call it a tap.
+    :slips_off => tab.finger_move(tool, 15.0, 48.0, finger: 2)
+    :slides_off_and_back => for y in [90.0, 38.0] { tab.finger_move(tool, 15.0, y, finger: 2) }
+    :is_interrupted => return tab.cancel_touch()
+  }
+
+  tab.finger_up(finger: 2)
+  if company is :throughout | :lands_later { tab.finger_up() }
+}
+
+// In this window the pause opens with "All mills" where Pause was.
+test "a tool acts once for a finger that stays on it, and for no other, whatever else is down" {
+  set_time_limit(3m)
+  tool = each("Sound", "Restart", "Pause")
+  tab = open_game(width: 568, height: 260, has_touch_screen: true)
+  tab.set_frame_rate(5)
+  for company in Company.all {
+    for stroke in Stroke.all {
+      hold(tab, "e", 600ms)
+      sound = tab.attribute("Sound", "aria-pressed")
+      touch(tab, tool, stroke, company)
+      is_tap = stroke is :still | :wobbles
+      expect (tab.attribute("Sound", "aria-pressed") != sound) == (is_tap and tool == "Sound")
+      expect (time_shown(tab) == "0.0 s") == (is_tap and tool == "Restart")
+      expect tab.is_visible("Paused") == (is_tap and tool == "Pause")
+      tab.press("r")
+    }
+  }
+}
+
+test "a double tap on Pause doesn't press whatever the pause puts under the finger" {
+  tab = open_game(width: 568, height: 260, has_touch_screen: true)
+  hold(tab, "e", 400ms)
+  pause = tab.bounding_box("Pause")
+  tab.tap("Pause")
+  wait(120ms)
+  mills = tab.bounding_box("All mills")
+  expect mills.overlaps(pause)
+  tab.finger_down("All mills", pause.x + 22.0 - mills.x, pause.y + 22.0 - mills.y)
+  tab.finger_up()
+  expect tab.is_visible("Paused") and time_shown(tab) == "0.4 s"
+  wait(1s)
+  tab.tap("All mills")
+  expect tab.is_visible("Play Lark Mill")
 }
