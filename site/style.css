@@ -24,7 +24,7 @@ main { position: fixed; inset: 0; overflow: hidden; outline: none; background: v
 .panel.right { right: 12px }
 
 .tools { display: flex; justify-content: space-between; margin: 8px -6px -6px }
-.tools button { color: var(--faint); background: none }
+.tools button { color: var(--faint); background: none; touch-action: none }
 
 .signpost { position: absolute; inset: 0 0 auto; display: flex; justify-content: center; pointer-events: none }
 

@@ -1,4 +1,3 @@
-import icons { Icon }
 import widgets/floating
 import widgets/tooltips { Tooltips }
 import ./controls
@@ -11,6 +10,7 @@ import ./rules/advice { advice_for }
 import ./signboard { Signboard }
 import ./sound
 import ./stage { Stage }
+import ./tools { Tools }
 
 view Page() {
   <main
@@ -36,37 +36,7 @@ view Panels() {
   <div class="panel left"><Gauges/></div>
   <div class="panel right">
     <Progress/>
-    // Only Tab gives a tool the focus. If a click did, a later Enter would work it again.
-    <div class="tools" on.mousedown.prevent={}>
-      <button
-        class="ghost icon"
-        aria-label="Sound"
-        aria-pressed={sound.is_on}
-        data-tip="Sound"
-        data-tip-keys="M"
-        on.click={sound.toggle()}
-      >
-        <Icon name={if sound.is_on { icons.volume_2 } else { icons.volume_x }}/>
-      </button>
-      <button
-        class="ghost icon"
-        aria-label="Restart"
-        data-tip="Restart"
-        data-tip-keys="R"
-        on.click={game.start()}
-      >
-        <Icon name={icons.rotate_ccw}/>
-      </button>
-      <button
-        class="ghost icon"
-        aria-label="Pause"
-        data-tip="Pause"
-        data-tip-keys="P"
-        on.click={game.pause()}
-      >
-        <Icon name={icons.pause}/>
-      </button>
-    </div>
+    <Tools/>
   </div>
   <Signboard/>
   <p class="advice" role="status">
