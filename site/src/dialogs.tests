@@ -1,6 +1,7 @@
 import test_tabs { BrowserTab, css, wait }
 import ./playing { open_game, play_moves, time_shown }
 import ./rules/joining { rash }
+import ./rules/recording { demos }
 
 with test_tabs
 
@@ -110,4 +111,26 @@ test "whichever tool was used, and however, Enter works it only straight after g
     expect time_shown(tab) == "11.6 s"
     tab.press("r")
   }
+}
+
+test "Esc leaves the result open while a join is on offer" {
+  set_time_limit(2m)
+  tab = open_game(mill: "Teasel Mill", width: 1280, height: 800)
+  play_moves(tab, rash)
+  for _ in 0..3 {
+    tab.press("escape")
+    expect tab.is_visible("Join the yarn") and tab.texts(css("#joins-left")) == ["3 left"]
+  }
+
+  tab.click("Join the yarn")
+  expect time_shown(tab) == "11.6 s"
+}
+
+test "Esc opens the menu after a landing" {
+  set_time_limit(2m)
+  tab = open_game()
+  play_moves(tab, demos[0])
+  expect tab.is_visible("Safe in the basket")
+  tab.press("escape")
+  expect tab.is_visible("Play Lark Mill")
 }
