@@ -134,3 +134,67 @@ test "Esc opens the menu after a landing" {
   tab.press("escape")
   expect tab.is_visible("Play Lark Mill")
 }
+
+// These are all that the page or a browser's dialog heeds, but for R and Tab, and a few that it
+// doesn't.
+const keys: List<Text> = [
+  "escape", "enter", "space", "p", "m", "left", "right", "up", "down", "w", "a", "s", "d", "e",
+  "backspace", "delete", "home", "end", "shift+escape", "shift+enter", "q",
+]
+
+fn clock(tab: BrowserTab) -> F64? { (try tab.texts(css("#time")).first()).cut(' ').0.to_float() }
+
+// Three presses, since a browser closes a dialog at the second Esc whatever the page says to that.
+fn expect_kept_through(tab: BrowserTab, key: Str) {
+  before = clock(tab) else panic("there's no descent")
+  for _ in 0..3 { tab.press(key) }
+  expect before > 0.0 and clock(tab) is some(after) and after >= before
+}
+
+test "no key but R gives up a descent that can go on, in play, in a pause or after a snap" {
+  set_time_limit(3m)
+  tab = open_game(mill: "Teasel Mill")
+  play_moves(tab, rash[..1], then_wait: 0s)
+  for is_paused in [false, true] {
+    for key in keys {
+      if tab.is_visible("Paused") != is_paused { tab.press("p") }
+      expect_kept_through(tab, key)
+    }
+  }
+
+  tab.press("r")
+  for left in [3, 2, 1] {
+    play_moves(tab, rash, then_wait: 0s)
+    for key in keys { expect_kept_through(tab, key) }
+    wait(2s)
+
+    // Android's Back button cancels a dialog without any key.
+    tab.fire_event(css("dialog"), "cancel")
+    for key in keys {
+      if key is not "enter" | "shift+enter" | "space" { expect_kept_through(tab, key) }
+    }
+
+    expect tab.texts(css("#joins-left")) == ["{left} left"]
+    expect_kept_through(tab, ["enter", "shift+enter", "space"][left - 1])
+    expect not tab.is_visible("Snapped!")
+  }
+
+  // With no join left, the descent is over.
+  play_moves(tab, rash)
+  tab.press("escape")
+  expect tab.is_visible("Play Teasel Mill")
+}
+
+test "All mills, Spin again and R give up a descent that could be joined" {
+  set_time_limit(2m)
+  tab = open_game(mill: "Teasel Mill")
+  play_moves(tab, rash)
+  tab.press("r")
+  expect time_shown(tab) == "0.0 s"
+  play_moves(tab, rash)
+  tab.click("Spin again")
+  expect time_shown(tab) == "0.0 s"
+  play_moves(tab, rash)
+  tab.click("All mills")
+  expect tab.is_visible("Play Teasel Mill")
+}
