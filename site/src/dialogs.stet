@@ -22,7 +22,7 @@ pub view Result() {
   <AlertDialog
     class="result"
     aria-label="Your skein"
-    on.close={game.show_menu()}
+    on.close={if not game.trip.can_join() { game.show_menu() }}
     on.keydown={press_key(event)}
   >
     <Summary/>
@@ -50,9 +50,12 @@ pub view Result() {
   </AlertDialog>
 }
 
-// A key may still be held from the descent, and its repeats mustn't close the dialog.
 fn press_key(event: KeyEvent) {
+  // A key may still be held from the descent, and its repeats mustn't close the dialog.
   if event.repeat and event.key is " " | "Escape" { event.prevent_default() }
+
+  // At a second Escape the browser would shut the result, which would then blink open again.
+  if event.key == "Escape" and game.trip.can_join() { event.prevent_default() }
   command = controls.command_for(event) else return
   match command {
     :sound => sound.toggle()

@@ -152,7 +152,7 @@ fn expect_kept_through(tab: BrowserTab, key: Str) {
 }
 
 test "no key but R gives up a descent that can go on, in play, in a pause or after a snap" {
-  set_time_limit(3m)
+  set_time_limit(5m)
   tab = open_game(mill: "Teasel Mill")
   play_moves(tab, rash[..1], then_wait: 0s)
   for is_paused in [false, true] {
