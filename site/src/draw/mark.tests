@@ -400,3 +400,67 @@ test "after a join the ring is on its stretch and uncovered, and a darn shows on
 
   expect stitched == [27, 28, 29] and not run.trip.yarn.stretches[26].is_darned
 }
+
+// The height of the whorl's bright top in a column of the canvas, if any of it shows there.
+fn whorl_in(tab: BrowserTab, x: F64) -> F64? {
+  List
+    .filled_by(160, i => 50.0 + F64(i) / 2.0)
+    .first_where(y => color_at(tab, "#stage", x, y) == "#4fc7bd")
+}
+
+// Looks at a spindle that hangs straight down the middle of the mill, with undyed or yellow fleece.
+fn expect_spindle_in_sight(tab: BrowserTab, margin: F64) {
+  stage = tab.bounding_box(css("#stage"))
+  scale = Camera { width: stage.width.round(), height: stage.height.round(), margin }.scale()
+  middle = stage.width / 2.0
+  top = whorl_in(tab, middle - 14.0 * scale) else panic("the whorl can't be seen")
+  expect color_at(tab, "#stage", middle + 14.0 * scale, top + 2.0 * scale) == "#4fc7bd"
+  fleece = tab.color_at(css("#stage"), middle, top - 20.0 * scale)
+  expect fleece.r > 200 and fleece.g > 170
+  whole = BoundingBox {
+    x: middle - 23.0 * scale,
+    y: top - 39.0 * scale,
+    width: 46.0 * scale,
+    height: 70.0 * scale,
+  }
+
+  expect not overlays(tab).any(it => it.overlaps(whole))
+}
+
+// `mark` is the mark's middle, and `row` is the height of the tag's words.
+fn expect_mark_in_sight(tab: BrowserTab, mark: Vector, row: F64, margin: F64) {
+  width = tab.bounding_box(css("#stage")).width
+  expect is_red_round(tab, mark, 9.8) and is_uncovered(tab, mark)
+  expect lettering_in(tab, row, margin, width - margin) > 10
+  tag = BoundingBox { x: margin, y: row - 10.5, width: width - 2.0 * margin, height: 21.0 }
+  expect not overlays(tab).any(it => it.overlaps(tag))
+}
+
+// Only in the last window is the marked stretch under the sign, so that the mark has to wait.
+test "on a phone's side, a descent starts with the spindle, the mark and its tag all in sight"
+    with test_tabs {
+  set_time_limit(3m)
+  tab = open_game(has_touch_screen: each(false, true))
+  for (width, height, margin, mark, row) in [
+    (568, 260, 170.4, at(284.0, 77.0), 132.0),
+    (568, 320, 170.4, at(284.0, 77.0), 132.0),
+    (667, 320, 200.0, at(333.5, 90.5), 63.5),
+    (480, 320, 0.0, at(262.0, 68.0), 68.0),
+  ] {
+    tab.resize(width, height, pixel_ratio: 2.0)
+    wait(80ms)
+    expect tab.is_visible(css("#sign"))
+    expect_spindle_in_sight(tab, margin)
+    expect_mark_in_sight(tab, mark, row, margin)
+  }
+}
+
+test "the mark that waits under a sign keeps off the spindle" with test_tabs {
+  set_time_limit(2m)
+  tab = open_game(width: 480, height: 320, has_touch_screen: true)
+  tab.resize(480, 320, pixel_ratio: 2.0)
+  play_moves(tab, "22222bbb55", then_wait: 2s)
+  expect tab.texts(css("#time, #sign b")) == ["4.4 s", "Carding room"]
+  expect_spindle_in_sight(tab, 0.0)
+  expect_mark_in_sight(tab, at(262.0, 68.0), 68.0, 0.0)
+}
