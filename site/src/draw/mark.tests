@@ -464,3 +464,110 @@ test "the mark that waits under a sign keeps off the spindle" with test_tabs {
   expect_spindle_in_sight(tab, 0.0)
   expect_mark_in_sight(tab, at(262.0, 68.0), 68.0, 0.0)
 }
+
+// The canvas's size, its margin and the most that the advice covers, in the tightest windows of
+// each kind: 320 by 480, 480 by 320, 500 by 320, 568 by 260, 667 by 320, 844 by 390 and 1280
+// by 800.
+const tight_views: List<Camera> = [
+  Camera { width: 320.0, height: 278.0, foot: 72.0 },
+  Camera { width: 480.0, height: 131.0, foot: 42.0 },
+  Camera { width: 500.0, height: 320.0, margin: 150.0, foot: 110.0 },
+  Camera { width: 568.0, height: 260.0, margin: 170.4, foot: 76.0 },
+  Camera { width: 667.0, height: 320.0, margin: 200.0, foot: 76.0 },
+  Camera { width: 844.0, height: 390.0, margin: 200.0, foot: 100.0 },
+  Camera { width: 1280.0, height: 800.0, margin: 200.0, foot: 90.0 },
+]
+
+// Discs that cover the spindle, in centimeters: its shaft, its whorl and its fleece.
+fn spindle_parts(trip: Descent) -> List<(Vector, F64)> {
+  (position, down) = (trip.spindle.position, trip.route.direction())
+  fleece = 4.0 + F64(trip.yarn.unspun).sqrt() * 0.42
+  [
+    (position - down * 46.0, 10.0),
+    (position + down * 22.0, 3.0),
+    (position + down * 2.0, 23.0),
+    (position - down * (10.0 + fleece * 0.8), fleece * 1.14),
+  ]
+}
+
+fn expect_all_in_sight(replay: Replay, stretch: Vector, view: Camera) {
+  trip = replay.trip
+  var lens = view
+  lens.look_at(replay.extras.focus, replay.place.depth())
+  spot = placement(stretch, lens)
+
+  // The widest of the usual fonts has about 7 pixels to a letter.
+  text_width = 7.0 * F64(caption(trip, spot).char_count())
+  half = half_of_tag(text_width, lens)
+  center = tag_center(spot.position, half, lens)
+  (left, right) = (center - at(half, 0.0), center + at(half, 0.0))
+  expect 2.0 * half >= 0.6 * text_width
+  expect (spot.position - spot.position.nearest_on(left, right)).length() > 12.75 + 10.5
+  for (point, radius) in [(spot.position, 12.75), (left, 10.5), (right, 10.5)] {
+    expect lens.margin + radius <= point.x <= lens.width - lens.margin - radius
+    expect lens.head + radius <= point.y <= lens.clear_height() - radius
+  }
+
+  is_ring = spot.centimeters_above == 0.0
+  if is_ring {
+    expect (spot.position - lens.to_screen(stretch)).length() < 13.0
+  }
+
+  for (middle, size) in spindle_parts(trip) {
+    (point, radius) = (lens.to_screen(middle), size * lens.scale())
+    expect lens.head + radius <= point.y <= lens.clear_height() - radius
+    expect (point - point.nearest_on(left, right)).length() >= radius + 10.5
+    expect is_ring or (point - spot.position).length() >= radius + 11.5
+  }
+}
+
+test "all through any descent, the spindle, the mark and its tag are in sight and apart" (
+  seed: u16,
+) {
+  set_time_limit(2m)
+  var rng = random.new(seed)
+  number = rng.below(plans.size)
+  demo = recording.demos[number]
+  var moves: Text = demo[..rng.below(demo.size + 1)]
+  for _ in 0..5 {
+    moves.add("123456789abc"[rng.below(12)..][..1].repeat(rng.between(1, 7)))
+  }
+
+  var replay = Replay(number)
+  for _ in 0..moves.size * 3 {
+    if replay.trip.outcome() == :snapped { return }
+    stretch = marked_point(replay.trip, hanging.yarn_points(replay.trip))
+    for view in tight_views {
+      foot = [0.0, view.foot / 2.0, view.foot][rng.below(3)]
+      for head in [0.0, 48.0] {
+        expect_all_in_sight(replay, stretch, Camera { ..view, head, foot })
+      }
+    }
+
+    replay.play(moves, 2)
+  }
+}
+
+// The spindle rises faster than the camera follows, and here there's little room under a sign.
+test "the page keeps a climbing spindle out from under a sign" with test_tabs {
+  set_time_limit(2m)
+  tab = open_game(width: 480, height: 320, has_touch_screen: true)
+  tab.resize(480, 320, pixel_ratio: 2.0)
+  play_moves(tab, "2222558888", then_wait: 0s)
+  expect tab.is_visible(css("#sign"))
+  expect_spindle_in_sight(tab, 0.0)
+}
+
+test "the smallest windows leave as much room as the test of any descent assumes" with test_tabs {
+  set_time_limit(2m)
+
+  // This mill starts with the longest advice.
+  tab = open_game(mill: "Teasel Mill", has_touch_screen: each(false, true))
+  windows = [(320, 480), (480, 320), (500, 320), (568, 260), (667, 320), (844, 390), (1280, 800)]
+  for i, (width, height) in windows {
+    tab.resize(width, height)
+    wait(40ms)
+    view = tight_views[i]
+    expect overlays(tab, selector: ".advice span")[0].y >= view.clear_height()
+  }
+}
