@@ -46,6 +46,12 @@ main { position: fixed; inset: 0; overflow: hidden; outline: none; background: v
   .advice { position: static; grid-area: stage; align-self: end; padding: 8px }
 }
 
+/* Between a sign and two lines of advice, a short window needs 40 pixels for the spindle and the mark. */
+@media (max-aspect-ratio: 39/25) and (max-height: 359px) {
+  .advice { padding-block: 2px }
+  .advice span { padding-block: 3px }
+}
+
 /* The smallest phones have no room for three tools of the usual width. */
 @media (max-width: 359px) {
   .tools button { width: 34px; min-width: 0; padding-inline: 0 }

@@ -33,7 +33,7 @@ fn animate(canvas: HTMLCanvasElement) {
     }
 
     @mill_width = lens.mill_width()
-    lens.look_at(game.extras.focus, game.place.depth())
+    scene.aim(edit lens, game.place, game.trip, game.extras)
     scene.draw(pen, game.place, game.trip, game.extras, lens)
   }
 }

@@ -5,7 +5,7 @@ import ../rules/descent { Descent, Event }
 import ../rules/mill { Mill }
 import ../rules/stretch { Dye }
 import ../rules/vector { Vector, at, toward }
-import ./camera { Camera }
+import ./camera { Camera, Circle }
 import ./mark
 import ./pen { Pen, disc, scatter }
 import ./wool
@@ -94,26 +94,32 @@ pub fn Effects.draw_specks(self, pen: Pen) {
   }
 }
 
-// A note drifts up, but stops short of a sign, which would hide it in a short window.
-fn Note.on_screen(self, lens: Camera) -> Vector {
+// A note drifts up, but stops short of a sign, which would hide it in a short window. The spindle
+// may be there too, and then the note goes beside it. It needs `half` pixels of room either way.
+fn Note.on_screen(self, half: F64, spindle: Circle, lens: Camera) -> Vector {
   spot = lens.to_screen(@position) - at(0.0, 44.0 + 26.0 * @age)
-  if lens.head > 0.0 { at(spot.x, max(spot.y, lens.head + 16.0)) } else { spot }
+  x = max(half, min(spot.x, lens.width - half))
+  y = lens.head + 16.0
+  if lens.head == 0.0 or spot.y >= y { return at(x, spot.y) }
+  if not spindle.is_near(at(x, y - 4.0), half, 10.0) { return at(x, y) }
+
+  // The left is tried first, since the mark and its tag try the right.
+  (left, right) = spindle.either_side(half)
+  at(if left - half >= lens.margin { left } else { right }, y)
 }
 
 // These are in the screen's own pixels.
-pub fn Effects.draw_notes(self, pen: Pen, lens: Camera) {
+pub fn Effects.draw_notes(self, pen: Pen, spindle: Circle, lens: Camera) {
   pen.font = "700 15px system-ui, sans-serif"
   pen.text_align = :center
   pen.stroke_style = "#1a1020"
   pen.line_width = 4
   for note in @notes {
-    spot = note.on_screen(lens)
-    margin = pen.measure_text(note.text).width / 2.0 + 8.0
-    x = max(margin, min(spot.x, lens.width - margin))
+    spot = note.on_screen(pen.measure_text(note.text).width / 2.0 + 8.0, spindle, lens)
     pen.global_alpha = min(1.0, 3.0 * (note_seconds - note.age))
     pen.fill_style = note.color
-    pen.stroke_text(note.text, x, spot.y)
-    pen.fill_text(note.text, x, spot.y)
+    pen.stroke_text(note.text, spot.x, spot.y)
+    pen.fill_text(note.text, spot.x, spot.y)
   }
 
   pen.global_alpha = 1

@@ -17,6 +17,7 @@ test "after a snap the spindle falls to the floor, and the camera goes to the fr
 test "a note drifts off the top of the screen, but not under a sign" {
   bare = Camera { width: 844.0, height: 780.0, focus: at(400.0, 390.0) }
   signed = Camera { ..bare, head: 48.0 }
+  aside = Circle { center: at(100.0, 64.0), radius: 8.0 }
   notes = [200.0, 100.0, 50.0].map(y => Note {
     position: at(400.0, y),
     text: "Kink",
@@ -24,6 +25,16 @@ test "a note drifts off the top of the screen, but not under a sign" {
     age: 1.0,
   })
 
-  expect notes.map(it => it.on_screen(bare).y) == [130.0, 30.0, -20.0]
-  expect notes.map(it => it.on_screen(signed).y) == [130.0, 64.0, 64.0]
+  expect notes.map(it => it.on_screen(20.0, aside, bare).y) == [130.0, 30.0, -20.0]
+  expect notes.map(it => it.on_screen(20.0, aside, signed).y) == [130.0, 64.0, 64.0]
+}
+
+test "a note that a sign has stopped goes beside the spindle, on the left if there's room" {
+  lens = Camera { width: 844.0, height: 780.0, focus: at(400.0, 390.0), head: 48.0 }
+  places = [400.0, 20.0].map(x => {
+    spindle = Circle { center: lens.to_screen(at(x, 60.0)), radius: 8.0 }
+    Note { position: at(x, 60.0), text: "Kink", color: "#fff" }.on_screen(20.0, spindle, lens)
+  })
+
+  expect places == [at(394.0, 64.0), at(70.0, 64.0)]
 }

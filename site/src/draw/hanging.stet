@@ -4,7 +4,7 @@ import math { pi }
 import ../rules/descent { Descent }
 import ../rules/mill
 import ../rules/vector { Vector, at, toward }
-import ./camera { Camera }
+import ./camera { Camera, Circle }
 import ./pen { Pen, disc, line, oval, polygon }
 import ./wool
 
@@ -60,6 +60,11 @@ pub fn draw_swing_guide(pen: Pen, trip: Descent) {
       disc(pen, place, 1.8, "rgb(255 240 215 / {opacity.to_fixed(2)})")
     }
   }
+}
+
+// All that `draw_spindle` paints is inside this, even with a whole mill's fleece on it.
+pub fn spindle_outline(trip: Descent, position: Vector) -> Circle {
+  Circle { center: position - trip.route.direction() * 22.0, radius: 48.0 }
 }
 
 // `turn` is how far the whorl has gone round, in radians.

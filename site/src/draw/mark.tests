@@ -8,14 +8,18 @@ import ../rules/mills { plans, played }
 import ../rules/recording
 import ./effects { Effects }
 import ./hanging
+import ./scene
 import ./wool
 import ./wreck { Wreck }
+
+// A spindle that's far off the screen, as after a snap.
+const no_spindle = Circle { center: at(0.0, 9999.0), radius: 10.0 }
 
 type Pixels = Int where 100 <= it <= 4000
 
 test "the mark is on the screen wherever its stretch is" (y: i16, width: Pixels, height: Pixels) {
   lens = Camera { width: F64(width), height: F64(height), focus: at(400.0, 1000.0) }
-  spot = placement(at(each(0.0, 800.0), F64(y)), lens).position
+  spot = placement(at(each(0.0, 800.0), F64(y)), no_spindle, lens).position
   expect 0.0 < spot.x < lens.width and 20.0 <= spot.y <= lens.height - 20.0
 }
 
@@ -26,25 +30,25 @@ test "the mark is on the thin stretch, and says how far off it is when it's out 
   expect point.x.is_near(400.0, 0.1) and 290.0 < point.y < 330.0
 
   near = Camera { width: 844.0, height: 780.0, focus: point }
-  expect placement(point, near).position == at(422.0, 390.0)
-  expect caption(trip, placement(point, near)) == "Weakest · 108 g"
+  expect placement(point, no_spindle, near).position == at(422.0, 390.0)
+  expect caption(trip, placement(point, no_spindle, near)) == "Weakest · 108 g"
   far = Camera { ..near, focus: point + at(0.0, 625.0) }
-  expect caption(trip, placement(point, far)) == "Weakest · 108 g · 2.5\u{a0}m up"
+  expect caption(trip, placement(point, no_spindle, far)) == "Weakest · 108 g · 2.5\u{a0}m up"
 }
 
 test "under a sign, the mark waits below the board and says how far off its stretch is" {
   trip = played(0, "22bbb222")
   point = marked_point(trip, hanging.yarn_points(trip))
   bare = Camera { width: 844.0, height: 780.0, focus: point + at(0.0, 365.0) }
-  expect placement(point, bare).position == at(422.0, 25.0)
+  expect placement(point, no_spindle, bare).position == at(422.0, 25.0)
   signed = Camera { ..bare, head: 48.0 }
-  expect placement(point, signed).position == at(422.0, 68.0)
-  expect caption(trip, placement(point, signed)) == "Weakest · 108 g · 0.4\u{a0}m up"
+  expect placement(point, no_spindle, signed).position == at(422.0, 68.0)
+  expect caption(trip, placement(point, no_spindle, signed)) == "Weakest · 108 g · 0.4\u{a0}m up"
 }
 
 test "the tag never covers the mark, even on a narrow phone" {
   beside = at(F64(each(0..=16)) * 20.0, each(20.0, 300.0, 480.0))
-  center = tag_center(beside, 95.0, Camera { width: 320.0, height: 500.0 })
+  center = tag_for(beside, 190.0, no_spindle, Camera { width: 320.0, height: 500.0 }).center
   expect (beside - beside.nearest_on(center - at(95.0, 0.0), center + at(95.0, 0.0))).length()
     > 24.0
   expect 105.0 < center.x < 215.0 and 10.0 < center.y < 490.0
@@ -83,9 +87,8 @@ test "the mark and its tag keep clear of each other, the panels, a sign and the 
   )
   head = each(0.0, 48.0)
   lens = Camera { width, height, margin, head, foot: F64(foot), focus: at(400.0, 0.0) }
-  spot = placement(at(F64(x), F64(y)), lens).position
-  half = half_of_tag(F64(text_width), lens)
-  center = tag_center(spot, half, lens)
+  spot = placement(at(F64(x), F64(y)), no_spindle, lens).position
+  Tag { center, half } = tag_for(spot, F64(text_width), no_spindle, lens)
   (left, right) = (center - at(half, 0.0), center + at(half, 0.0))
   for (point, radius) in [(spot, 12.75), (left, 10.5), (right, 10.5)] {
     expect margin + radius <= point.x <= width - margin - radius
@@ -116,11 +119,25 @@ fn Replay.play(edit self, moves: Str, frames: Int) {
   }
 }
 
-// Where the weakest stretch is on the page's canvas, if the mill has this much room on either side.
-fn Replay.stretch_on(self, tab: BrowserTab, margin: F64) -> Vector {
+// The page's camera, if the mill has this much room on either side.
+fn Replay.lens_on(self, tab: BrowserTab, margin: F64) -> Camera {
   stage = tab.bounding_box(css("#stage"))
   var lens = Camera { width: stage.width.round(), height: stage.height.round(), margin }
-  lens.look_at(@extras.focus, @place.depth())
+  if tab.is_visible(css(".advice span")) {
+    lens.foot = stage.height - overlays(tab, selector: ".advice span")[0].y
+  }
+
+  scene.aim(edit lens, @place, @trip, @extras)
+  lens
+}
+
+fn Replay.spindle_in(self, lens: Camera) -> Circle {
+  lens.circle_on_screen(hanging.spindle_outline(@trip, @trip.spindle.position))
+}
+
+// Where the weakest stretch is on the page's canvas.
+fn Replay.stretch_on(self, tab: BrowserTab, margin: F64) -> Vector {
+  lens = @lens_on(tab, margin)
   lens.to_screen(@extras.wreck?.frayed_end() else marked_point(@trip, hanging.yarn_points(@trip)))
 }
 
@@ -165,7 +182,7 @@ test "the advice covers neither the mark nor its tag, when the stretch is on the
   replay.play(moves, moves.size * 6)
 
   // In the last window the advice is so tall that it hides the stretch, and the mark waits above
-  // it.
+  // it. The spindle is there, so the mark goes to its right.
   for (width, height, margin, is_hidden) in [
     (320, 568, 0.0, false), (740, 360, 200.0, false), (568, 320, 170.4, false),
     (440, 280, 132.0, true),
@@ -175,7 +192,9 @@ test "the advice covers neither the mark nor its tag, when the stretch is on the
     stretch = replay.stretch_on(tab, margin)
     advice = overlays(tab, selector: ".advice span")[0]
     expect is_hidden == (stretch.y + 12.75 > advice.y)
-    spot = if is_hidden { at(stretch.x, advice.y - 20.0) } else { stretch }
+    spindle = replay.spindle_in(replay.lens_on(tab, margin))
+    beside = at(spindle.center.x + spindle.radius + 13.0, advice.y - 20.0)
+    spot = if is_hidden { beside } else { stretch }
     expect is_red_round(tab, spot, 9.5) and is_uncovered(tab, spot)
 
     // The tag is beside the mark or over it.
@@ -203,8 +222,11 @@ test "a sign covers neither the mark nor its tag, which go back to the edge when
       spot = at(stretch.x, y)
       expect stretch.y < y and is_red_round(tab, spot, 9.5) and is_uncovered(tab, spot)
 
-      // The tag is beside the mark or under it.
-      expect [y, y + 27.0].sum(row => lettering_in(tab, row, margin, F64(width) - margin)) > 10
+      // The tag is beside the mark or under it, or under the spindle if that's in the way.
+      spindle = replay.spindle_in(replay.lens_on(tab, margin))
+      is_in_the_way = spindle.center.y - spindle.radius < y + 27.0 + 11.0
+      under = if is_in_the_way { spindle.center.y + spindle.radius + 12.0 } else { y + 27.0 }
+      expect [y, under].sum(row => lettering_in(tab, row, margin, F64(width) - margin)) > 10
     }
 
     tab.press("p")
@@ -493,13 +515,13 @@ fn spindle_parts(trip: Descent) -> List<(Vector, F64)> {
 fn expect_all_in_sight(replay: Replay, stretch: Vector, view: Camera) {
   trip = replay.trip
   var lens = view
-  lens.look_at(replay.extras.focus, replay.place.depth())
-  spot = placement(stretch, lens)
+  scene.aim(edit lens, replay.place, trip, replay.extras)
+  spindle = replay.spindle_in(lens)
+  spot = placement(stretch, spindle, lens)
 
   // The widest of the usual fonts has about 7 pixels to a letter.
   text_width = 7.0 * F64(caption(trip, spot).char_count())
-  half = half_of_tag(text_width, lens)
-  center = tag_center(spot.position, half, lens)
+  Tag { center, half } = tag_for(spot.position, text_width, spindle, lens)
   (left, right) = (center - at(half, 0.0), center + at(half, 0.0))
   expect 2.0 * half >= 0.6 * text_width
   expect (spot.position - spot.position.nearest_on(left, right)).length() > 12.75 + 10.5

@@ -12,11 +12,17 @@ import ./outdoors
 import ./pen { Pen }
 import ./rooms
 
+// The camera lags behind the spindle, but never loses it. After a snap it goes to the break instead.
+pub fn aim(edit lens: Camera, place: Mill, trip: Descent, extras: Effects) {
+  lens.look_at(extras.focus, place.depth())
+  if extras.wreck is none {
+    lens.keep_in_sight(hanging.spindle_outline(trip, trip.spindle.position))
+  }
+}
+
 pub fn draw(pen: Pen, place: Mill, trip: Descent, extras: Effects, lens: Camera) {
   outdoors.draw_sky(pen, lens, place.depth())
-  pen.save()
-  pen.scale(lens.scale(), lens.scale())
-  pen.translate(-lens.top_left().x, -lens.top_left().y)
+  use_centimeters(pen, lens)
   rooms.draw_all(pen, place, lens, extras.seconds)
   for breeze in place.breezes {
     rooms.draw_breeze(pen, breeze, extras.seconds, mill.gust(trip.seconds()))
@@ -26,26 +32,39 @@ pub fn draw(pen: Pen, place: Mill, trip: Descent, extras: Effects, lens: Camera)
   fixtures.draw_hook(pen, place.hook())
   outdoors.draw_shell(pen, place, lens, extras.seconds)
   for tuft in trip.tufts { fixtures.draw_tuft(pen, tuft, extras.seconds) }
-  weakest = draw_spindle_and_yarn(pen, trip, extras, lens)
+  weakest = draw_yarn(pen, trip, extras, lens)
+  pen.restore()
+
+  position = extras.wreck?.spindle.position else trip.spindle.position
+  spindle = lens.circle_on_screen(hanging.spindle_outline(trip, position))
+  mark.draw_glow(pen, trip, weakest, spindle, lens)
+
+  use_centimeters(pen, lens)
+  hanging.draw_spindle(pen, trip, position, extras.whorl_turn)
   fixtures.draw_basket(pen, place.basket)
   extras.draw_specks(pen)
   pen.restore()
 
-  extras.draw_notes(pen, lens)
-  mark.draw(pen, trip, weakest, lens)
+  extras.draw_notes(pen, spindle, lens)
+  mark.draw(pen, trip, weakest, spindle, lens)
+}
+
+// Until the pen is restored, it goes by the mill's measures and not by the screen's.
+fn use_centimeters(pen: Pen, lens: Camera) {
+  pen.save()
+  pen.scale(lens.scale(), lens.scale())
+  pen.translate(-lens.top_left().x, -lens.top_left().y)
 }
 
 // Returns where the weakest stretch was drawn.
-fn draw_spindle_and_yarn(pen: Pen, trip: Descent, extras: Effects, lens: Camera) -> Vector {
+fn draw_yarn(pen: Pen, trip: Descent, extras: Effects, lens: Camera) -> Vector {
   if extras.wreck is some(broken) {
     broken.draw(pen)
-    hanging.draw_spindle(pen, trip, broken.spindle.position, extras.whorl_turn)
     return broken.frayed_end()
   }
 
   points = hanging.yarn_points(trip)
   if trip.outcome() == :underway { hanging.draw_swing_guide(pen, trip) }
   hanging.draw_yarn(pen, trip, points, lens)
-  hanging.draw_spindle(pen, trip, trip.spindle.position, extras.whorl_turn)
   mark.marked_point(trip, points)
 }
