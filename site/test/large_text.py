@@ -5,6 +5,7 @@ import http.server
 import itertools
 import json
 import os
+import random
 import shutil
 import subprocess
 import sys
@@ -23,6 +24,27 @@ MEASURE = """[...document.querySelectorAll(%s)].map(element => {
     words: edges(words.getBoundingClientRect()),
   }
 })"""
+
+# The page gets a frame only when it's given one, so a slow machine plays the same descent.
+HOLD_FRAMES = """{
+  let waiting = [], now = 0
+  window.requestAnimationFrame = callback => waiting.push(callback)
+  window.giveFrames = async count => {
+    for (let i = 0; i < count; i++) {
+      now += 40
+      waiting.splice(0).forEach(callback => callback(now))
+      await new Promise(done => setTimeout(done))
+    }
+  }
+}"""
+
+# These are about the widest figures that a descent can show.
+WIDEN = """for (const [selector, text] of [
+  ["#time", "1888.8\\xa0s"], ["#length", "38.8\\xa0m"], ["#pull b", "288\\xa0g"], ["#spin b", "100"],
+  ["#spin small", "Twist is too low"], ["#fleece b", "2888"], ["#fleece small", "2888 of 3682 spun"],
+]) document.querySelector(selector).textContent = text"""
+
+SMALLEST_WINDOWS = [(320, 480), (480, 320), (568, 260)]
 
 
 class QuietFiles(http.server.SimpleHTTPRequestHandler):
@@ -45,6 +67,8 @@ class Tab:
         self.address, self.calls, self.unread, self.session = address, 0, b"", {}
         target = self.call("Target.createTarget", url="about:blank")
         self.session = self.call("Target.attachToTarget", **target, flatten=True)
+        self.call("Page.enable")
+        self.call("Page.addScriptToEvaluateOnNewDocument", source=HOLD_FRAMES)
 
     def call(self, method, **params):
         self.calls += 1
@@ -60,7 +84,7 @@ class Tab:
                 return reply["result"]
 
     def run(self, script):
-        reply = self.call("Runtime.evaluate", expression=script, returnByValue=True)
+        reply = self.call("Runtime.evaluate", expression=script, returnByValue=True, awaitPromise=True)
         return reply["result"].get("value")
 
     def measure(self, selector):
@@ -93,6 +117,12 @@ class Tab:
         self.click(f'[aria-label="{mill}"]')
         self.click("#play")
         self.wait_for("#sign")
+        self.run("giveFrames(2)")
+
+    def hold(self, code, beats):
+        self.call("Input.dispatchKeyEvent", type="keyDown", code=code)
+        self.run(f"giveFrames({6 * beats})")
+        self.call("Input.dispatchKeyEvent", type="keyUp", code=code)
 
     def close(self):
         self.session = {}
@@ -146,9 +176,50 @@ def check_descent(tab):
         expect(tab, are_apart(a["words"], b["words"], across=3, down=-2),
                f"{a['name']} runs into {b['name']}")
 
+    sign, advice = (it["box"] for it in tab.measure("#sign, .advice span"))
+    expect(tab, advice[1] - sign[3] >= 40, "the sign and the advice leave the spindle no room")
+    check_mill_is_clear(tab, ".panel, button")
+
+
+def check_mill_is_clear(tab, selector):
+    left, top, right, bottom = tab.measure("#stage")[0]["box"]
+
+    # The panels float over the sides of a wide window, where the mill leaves them a margin.
+    margin = min(200, 0.3 * right) if top == 0 else 0
+    for it in tab.measure(selector):
+        expect(tab, are_apart(it["box"], [left + margin, top, right - margin, bottom]),
+               f"{it['name']} covers the mill")
+
 
 def check_pause(tab):
     check_buttons(tab, "dialog button", 3)
+    check_mill_is_clear(tab, "dialog, dialog *")
+
+
+def check_result(tab):
+    dialog = tab.measure("dialog")[0]["box"]
+    for it in check_buttons(tab, "dialog button", 4):
+        expect(tab, is_within(it["box"], dialog), f"{it['name']} is cut off")
+
+
+def windows_and_fonts():
+    """The smallest windows, those on either side of a change of layout, and others at random."""
+    edges = [(359, 640), (360, 480), (400, 480), (499, 320), (500, 320), (560, 359), (561, 360),
+             (568, 319), (568, 320), (700, 481), (780, 500), (781, 500), (932, 260), (1280, 800)]
+    cases = [(*window, font) for window in SMALLEST_WINDOWS + edges for font in (16, 24)]
+    draw = random.Random(1)
+    for _ in range(60):
+        width, height = draw.choice(SMALLEST_WINDOWS)
+        extra = draw.choice([60, 200, 500])
+        cases.append(
+            (width + draw.randrange(extra), height + draw.randrange(extra), draw.randint(16, 24)))
+    return cases
+
+
+def check_everywhere(tab, check):
+    for case in windows_and_fonts():
+        tab.set_window(*case)
+        check(tab)
 
 
 def test_the_phones_that_were_reported(tab):
@@ -158,9 +229,43 @@ def test_the_phones_that_were_reported(tab):
         figures = tab.measure("#fleece b, #length, #tufts")
         assert [it["name"] for it in figures] == ["650", "1.2\xa0m", "0 of 3"]
         check_descent(tab)
+
+        # Where there's room, the gap is plainly wider than the space in "0 of 3".
+        for a, b in (figures[1:], tab.measure("dt")[2:]):
+            expect(tab, are_apart(a["words"], b["words"], across=10, down=-2),
+                   f"{a['name']} is too near {b['name']}")
         tab.click("[aria-label=Pause]")
         tab.wait_for("dialog[open]")
         check_pause(tab)
+
+
+def test_any_window_and_font(tab, has_touch_screen):
+    # This mill starts with the longest advice.
+    tab.start("Teasel Mill", has_touch_screen)
+    tab.run(WIDEN)
+    check_everywhere(tab, check_descent)
+    tab.click("[aria-label=Pause]")
+    tab.wait_for("dialog[open]")
+    check_everywhere(tab, check_pause)
+
+    # Climbing on hurried yarn snaps it.
+    tab.set_window(568, 320, 16)
+    tab.start("Teasel Mill", has_touch_screen)
+    tab.hold("Space", beats=6)
+    tab.hold("ArrowUp", beats=16)
+    tab.wait_for("#joins-left")
+    check_everywhere(tab, check_result)
+
+
+def test_text_grows_where_there_is_room(tab):
+    tab.start("Lark Mill", has_touch_screen=False)
+    for window, least_growth in [((1280, 800), 1.45), ((768, 1024), 1.45), ((390, 844), 1.1)]:
+        widths = []
+        for font in (16, 24):
+            tab.set_window(*window, font)
+            widths.append([it["words"][2] - it["words"][0] for it in tab.measure("dt, dd, .gauge b")])
+        for usual, large in zip(*widths):
+            expect(tab, large >= least_growth * usual, "the figures haven't grown")
 
 
 def main():
@@ -176,6 +281,9 @@ def main():
         tab = Tab(chromium, profile, f"http://127.0.0.1:{server.server_port}/")
         try:
             test_the_phones_that_were_reported(tab)
+            test_any_window_and_font(tab, has_touch_screen=True)
+            test_any_window_and_font(tab, has_touch_screen=False)
+            test_text_grows_where_there_is_room(tab)
         finally:
             tab.close()
 
