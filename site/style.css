@@ -15,6 +15,9 @@
   --demo-height: 34dvh;
 }
 
+/* A descent doesn't scroll, so its text follows the browser's font size only as far as there's room. */
+:root:has(.panel) { font-size: min(1rem, max(16px, var(--largest-font))); --largest-font: min(5vh, 2.8vw) }
+
 /* On a wide screen the mill fills the window, and the panels float in the sky on either side. */
 main { position: fixed; inset: 0; overflow: hidden; outline: none; background: var(--ink); color: var(--wool) }
 #stage { position: absolute; inset: 0; width: 100%; height: 100%; max-width: none }
@@ -24,7 +27,7 @@ main { position: fixed; inset: 0; overflow: hidden; outline: none; background: v
 .panel.right { right: 12px }
 
 .tools { display: flex; justify-content: space-between; margin: 8px -6px -6px }
-.tools button { color: var(--faint); background: none; touch-action: none }
+.tools button { max-width: max(44px, var(--panel-width) * 0.3); color: var(--faint); background: none; touch-action: none }
 
 .signpost { position: absolute; inset: 0 0 auto; display: flex; justify-content: center; pointer-events: none }
 
@@ -36,6 +39,7 @@ main { position: fixed; inset: 0; overflow: hidden; outline: none; background: v
 
 /* On a narrow one they go above it, so that they never cover the mill. */
 @media (max-aspect-ratio: 39/25) {
+  :root:has(.panel) { --largest-font: 5vmin }
   main { display: grid; grid-template: "right" auto "left" auto "stage" minmax(0, 1fr) "pads" auto / minmax(0, 1fr) }
   #stage { position: static; grid-area: stage }
   .panel { position: static; width: auto; padding: 6px 12px; border-radius: 0 }

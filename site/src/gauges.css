@@ -14,7 +14,7 @@
 
 h2, dt { margin: 0; font: 600 0.72rem var(--font-sans); letter-spacing: 0.08em; text-transform: uppercase; color: var(--faint) }
 b { font-size: 1.15rem; line-height: 1.1; color: var(--tint) }
-small { grid-column: 1 / -1; font-size: 0.75rem; line-height: 1.2; color: var(--faint); white-space: nowrap }
+small { grid-column: 1 / -1; font-size: 0.75rem; line-height: 1.2; color: var(--faint) }
 
 .bar { grid-column: 1 / -1; position: relative; height: 10px; border-radius: 5px; overflow: hidden; background: #ffffff1c }
 .bar > div { position: absolute; inset-block: 0 }
@@ -28,13 +28,11 @@ dd { margin: 0; font-weight: 600; white-space: nowrap }
 
 @media (max-aspect-ratio: 39/25) {
   .gauges { grid-template-columns: repeat(3, minmax(0, 1fr)); align-items: start; gap: 12px }
-  .progress { display: flex; gap: 0; font-size: 0.85rem; line-height: 1.2 }
-  .progress > div { display: block; min-width: 54px }
+  .progress { display: flex; flex: 1; gap: 0; font-size: 0.85rem; line-height: 1.2 }
+  .progress > div { display: block; flex: 0 1 3.375rem; padding-right: 5px }
   b { font-size: 1rem }
-  small { font-size: 0.68rem; white-space: normal }
+  small { font-size: 0.68rem }
 }
-
-@media (max-width: 359px) { .progress > div { min-width: 49px } }
 
 @media (max-height: 480px) {
   .gauges { gap: 7px }

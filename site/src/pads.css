@@ -37,7 +37,9 @@ kbd { margin-top: 2px; font-size: 0.7rem; color: inherit; border-color: #8888; b
   .swing, .pace { position: static; width: auto; display: flex }
   .swing { flex: 0 1 200px }
   .pace { flex: 0 1 406px }
-  button { flex: 1; background: #2b2138 }
+
+  /* The pause dialog takes these buttons' place, so they grow with the font as it does. */
+  button { flex: 1; min-height: max(66px, 4.125rem); background: #2b2138 }
 }
 
 /* The smallest phones need the gaps' room, to keep six buttons as wide as a finger. */

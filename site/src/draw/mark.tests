@@ -498,6 +498,8 @@ const tight_views: List<Camera> = [
   Camera { width: 667.0, height: 320.0, margin: 200.0, foot: 76.0 },
   Camera { width: 844.0, height: 390.0, margin: 200.0, foot: 100.0 },
   Camera { width: 1280.0, height: 800.0, margin: 200.0, foot: 90.0 },
+  Camera { width: 400.0, height: 240.0, foot: 64.0 },
+  Camera { width: 480.0, height: 201.0, foot: 71.0 },
 ]
 
 // Discs that cover the spindle, in centimeters: its shaft, its whorl and its fleece.
