@@ -69,13 +69,19 @@ view Tool(label: Str, shortcut: Str, is_pressed: Bool? = none, on.press, childre
     if is_on_button(event) and not @has_slid_off { on.press() }
   }
 
+  // The button follows a mouse too, and so hears its click even if it's let go somewhere else.
+  fn click(event: PointerEvent) {
+    is_from_key = event.click_count == 0
+    if is_from_key or event.touch or is_on_button(event) { on.press() }
+  }
+
   <button
     class="ghost icon"
     aria-label={label}
     aria-pressed={is_pressed}
     data-tip={label}
     data-tip-keys={shortcut}
-    on.click={on.press()}
+    on.click={click(event)}
     on.pointerdown={put_down(event)}
     on.pointermove={follow(event)}
     on.pointerup={lift(event)}

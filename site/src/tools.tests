@@ -101,3 +101,17 @@ test "a double tap on Pause doesn't press whatever the pause puts under the fing
   tab.tap("All mills")
   expect tab.is_visible("Play Lark Mill")
 }
+
+test "a mouse or a key works a tool once, but not a mouse that's dragged off it" {
+  tab = open_game()
+  hold(tab, "e", 400ms)
+  tab.hover("Restart")
+  tab.pointer_down()
+  tab.point_at(css("#stage"), 400.0, 200.0)
+  tab.pointer_up()
+  expect time_shown(tab) == "0.4 s"
+  tab.click("Sound")
+  expect tab.attribute("Sound", "aria-pressed") == "false"
+  tab.press_in("Sound", "enter")
+  expect tab.attribute("Sound", "aria-pressed") == "true"
+}
