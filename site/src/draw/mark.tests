@@ -489,7 +489,7 @@ test "the mark that waits under a sign keeps off the spindle" with test_tabs {
 
 // The canvas's size, its margin and the most that the advice covers, in the tightest windows of
 // each kind: 320 by 480, 480 by 320, 500 by 320, 568 by 260, 667 by 320, 844 by 390 and 1280
-// by 800.
+// by 800. The last two are 400 by 480 and 480 by 480, with the font at 24.
 const tight_views: List<Camera> = [
   Camera { width: 320.0, height: 278.0, foot: 72.0 },
   Camera { width: 480.0, height: 131.0, foot: 42.0 },

@@ -12,7 +12,8 @@ import ./outdoors
 import ./pen { Pen }
 import ./rooms
 
-// The camera lags behind the spindle, but never loses it. After a snap it goes to the break instead.
+// The camera lags behind the spindle, but never loses it. After a snap it goes to the break
+// instead.
 pub fn aim(edit lens: Camera, place: Mill, trip: Descent, extras: Effects) {
   lens.look_at(extras.focus, place.depth())
   if extras.wreck is none {
