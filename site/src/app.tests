@@ -251,3 +251,22 @@ test "the menu teaches both repairs, without scrolling on a laptop" {
   expect tab.has_text(css(".menu"), "Hold Darn") and tab.has_text(css(".menu"), "Join snapped yarn")
   expect tab.bounding_boxes(css(".menu li")).all(it => it.y + it.height <= 800.0)
 }
+
+fn alarms(tab: BrowserTab) -> List<Text> {
+  tab.texts(css(".gauge.alarm h2")).map(it => it.lower_ascii())
+}
+
+test "a spin that's kinking the yarn has the alarm's color, and no other gauge does" {
+  tab = open_game(mill: "Teasel Mill")
+  play_moves(tab, "2".repeat(10), then_wait: 0s)
+  expect gauge(tab, "spin") == ["80", "Twist is kinking"] and alarms(tab) == ["spin"]
+}
+
+test "the fleece has the alarm's color only once it's under 100" {
+  set_time_limit(2m)
+  tab = open_game(mill: "Thrift Mill")
+  play_moves(tab, "2".repeat(15), then_wait: 0s)
+  expect gauge(tab, "fleece")[0] == "100" and alarms(tab) == []
+  play_moves(tab, "2", then_wait: 0s)
+  expect gauge(tab, "fleece")[0] == "80" and alarms(tab) == ["fleece"]
+}

@@ -1,5 +1,5 @@
 import test_tabs { BrowserTab, css, wait }
-import ./playing { open_game, play_moves, time_shown }
+import ./playing { open_game, open_menu, play_moves, time_shown }
 import ./rules/joining { rash }
 import ./rules/recording { demos }
 
@@ -197,4 +197,44 @@ test "All mills, Spin again and R give up a descent that could be joined" {
   play_moves(tab, rash)
   tab.click("All mills")
   expect tab.is_visible("Play Teasel Mill")
+}
+
+test "R, P and M do nothing with Ctrl, Alt or Meta, in play or in a pause" {
+  set_time_limit(2m)
+  tab = open_game()
+  play_moves(tab, "22225", then_wait: 0s)
+  for dialogs in [0, 1] {
+    for modifier in ["ctrl", "alt", "meta"] {
+      for key in ["r", "p", "m"] {
+        tab.press("{modifier}+{key}")
+        expect state_of(tab) == ("1.2 s", "true", dialogs)
+      }
+    }
+
+    tab.press("p")
+  }
+}
+
+test "R, P and M do nothing at the menu" {
+  tab = open_menu()
+  for key in ["r", "p", "m"] {
+    tab.press(key)
+    expect tab.is_visible("Play Lark Mill") and tab.count(css("dialog")) == 0
+  }
+
+  tab.click("Play Lark Mill")
+  expect state_of(tab) == ("0.0 s", "true", 0)
+}
+
+test "after Start again the clock waits for a press, even through another pause" {
+  set_time_limit(2m)
+  tab = open_game()
+  play_moves(tab, "22225", then_wait: 0s)
+  for button in ["Start again", "Carry on"] {
+    tab.press("p")
+    tab.click(button)
+    wait(2s)
+    expect not tab.is_visible("Paused")
+    expect tab.texts(css("#time, #length, #tufts")) == ["0.0 s", "1.2 m", "0 of 3"]
+  }
 }

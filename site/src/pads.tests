@@ -166,3 +166,15 @@ test "on any screen, six buttons are a finger wide, and Darn works together with
     tab.cancel_touch()
   }
 }
+
+test "swinging both ways at once is the same as swinging neither" {
+  set_time_limit(2m)
+  tab = open_game()
+  if each(true, false) {
+    for key in ["left", "right"] { tab.key_down(key) }
+  }
+
+  play_moves(tab, "2".repeat(20), then_wait: 0s)
+  expect tab.texts(css("#time, #length, #tufts")) == ["4.8 s", "6.0 m", "1 of 3"]
+  expect tab.texts(css("#spin b, #fleece b")) == ["71", "570"]
+}

@@ -1,5 +1,5 @@
 import test_tabs { BoundingBox, BrowserTab, css, wait }
-import ./playing { hold, open_game, play_moves, reckless, snapping_again }
+import ./playing { hold, open_game, play_moves, reckless, snapping_again, time_shown }
 import ./rules/joining { rash }
 import ./rules/recording { demos }
 
@@ -181,4 +181,47 @@ test "any result is in sight in a window of any shape, and its skein is no speck
     footer = tab.bounding_box(css("dialog footer"))
     expect tab.bounding_boxes(css("#figures, #escapes")).all(it => it.y + it.height <= footer.y)
   }
+}
+
+test "a landing in the last mill has no Next mill, and Enter spins again" {
+  set_time_limit(3m)
+  tab = open_game(mill: "Old Titan")
+  play_moves(tab, demos[4])
+  figures = tab.texts(css("#figures dd"))
+  expect time_shown(tab) == "45.8 s" and figures[0] == "7" and figures[4] == "2868 of 3682"
+  expect tab.texts(css("#escapes span")) == ["Wool loft: 168 g on 180 g"]
+  expect tab.texts(css("dialog footer button")) == ["Save picture", "All mills", "Spin again"]
+  tab.press("enter")
+  expect tab.texts(css("#time, #tufts")) == ["0.0 s", "0 of 8"]
+  expect tab.texts(css("#sign small")) == ["Room 1 of 5 · 0.0 s"]
+}
+
+test "escapes and a join are still listed after a climb has unpicked them" {
+  set_time_limit(2m)
+  tab = open_game()
+  play_moves(tab, reckless)
+  tab.click("Join the yarn")
+  play_moves(tab, "8".repeat(16) + "aaaaa9999")
+  expect time_shown(tab) == "20.3 s"
+  expect tab.texts(css("#verdict"))[0]
+    .starts_with("A pull of 91 g broke a stretch that held 90 g, 2.6 m from the hook.")
+  expect tab.texts(css("dialog ol b")) == ["1", "2", "A"]
+  expect tab.texts(css("dialog ol span")) == [
+    "Carding room: 68 g on 72 g, since unpicked",
+    "Carding room: 72 g on 72 g, since unpicked",
+    "Carding room: joined after 146 g broke 72 g, since unpicked",
+  ]
+  expect tab.texts(css("#figures dt, #figures dd"))[10..] == ["Darns", "0", "Joins", "1"]
+  expect tab.texts(css("#joins-left")) == ["2 left"]
+}
+
+test "a break in loose yarn is blamed on the twist, with no thin yarn in the figures" {
+  set_time_limit(2m)
+  tab = open_game()
+  play_moves(tab, "2".repeat(32) + "7777777733333")
+  expect time_shown(tab) == "10.6 s"
+  expect tab.texts(css("#verdict")) == [
+    "A pull of 82 g broke a stretch that held 81 g, 5.6 m from the hook. That stretch had too little twist. Brush the beams to keep the spin up.",
+  ]
+  expect tab.texts(css("#figures dt, #figures dd"))[4..6] == ["Thin yarn", "0.0 m"]
 }

@@ -595,3 +595,22 @@ test "the smallest windows leave as much room as the test of any descent assumes
     expect overlays(tab, selector: ".advice span")[0].y >= view.clear_height()
   }
 }
+
+test "once the camera has gone to a break, the tag says that it broke there" with test_tabs {
+  set_time_limit(2m)
+  tab = open_game(width: 1280, height: 800)
+  play_moves(tab, reckless, then_wait: 1s)
+  var replay = Replay(0)
+  replay.play(reckless, reckless.size * 6 + 25)
+  lens = replay.lens_on(tab, 200.0)
+  broken = replay.extras.wreck else panic("the yarn held")
+  spot = placement(broken.frayed_end(), no_spindle, lens)
+  expect caption(replay.trip, spot) == "Broke here · 72 g"
+
+  // A test can't read a canvas's words, but it can see that the red tag is about as long as these.
+  expect is_red_round(tab, spot.position, 9.8) and not is_red_round(tab, spot.position, 6.0)
+  is_tag = [40.0, 110.0, 170.0].map(
+    x => color_at(tab, "#stage", spot.position.x + x, spot.position.y - 8.0) == color
+  )
+  expect is_tag == [true, true, false]
+}
