@@ -1,7 +1,7 @@
 import test_tabs { BrowserTab, css, role, wait }
-import ./playing { color_at, hold, open_game, open_menu, play_moves, reckless, time_shown }
-import ./rules/joining { rash }
 import ./rules/recording { demos }
+import ./testing/moves { rash, reckless }
+import ./testing/playing { color_at, hold, open_game, open_menu, play_moves, time_shown }
 
 with test_tabs
 

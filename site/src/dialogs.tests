@@ -1,7 +1,7 @@
 import test_tabs { BrowserTab, css, wait }
-import ./playing { open_game, open_menu, play_moves, time_shown }
-import ./rules/joining { rash }
 import ./rules/recording { demos }
+import ./testing/moves { rash }
+import ./testing/playing { open_game, open_menu, play_moves, time_shown }
 
 with test_tabs
 

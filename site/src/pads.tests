@@ -1,6 +1,6 @@
 import test_tabs { BrowserTab, css, wait }
-import ./playing { hold, open_game, open_menu, play_moves }
-import ./rules/darning { hurried }
+import ./testing/moves { hurried }
+import ./testing/playing { hold, open_game, open_menu, play_moves }
 
 with test_tabs
 

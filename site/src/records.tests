@@ -1,8 +1,8 @@
 import test_tabs { BrowserTab, css, wait }
-import ./playing { open_game, open_menu, play_moves, reckless }
-import ./rules/joining { rash }
 import ./rules/mills { plans, played }
 import ./rules/recording { demos }
+import ./testing/moves { rash, reckless }
+import ./testing/playing { open_game, open_menu, play_moves }
 
 with test_tabs
 

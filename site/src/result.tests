@@ -1,7 +1,7 @@
 import test_tabs { BoundingBox, BrowserTab, css, wait }
-import ./playing { hold, open_game, play_moves, reckless, snapping_again, time_shown }
-import ./rules/joining { rash }
 import ./rules/recording { demos }
+import ./testing/moves { rash, reckless, snapping_again }
+import ./testing/playing { hold, open_game, play_moves, time_shown }
 
 with test_tabs
 

@@ -1,5 +1,5 @@
 import test_tabs { BrowserTab, css, wait }
-import ./playing { hold, open_game, time_shown }
+import ./testing/playing { hold, open_game, time_shown }
 
 with test_tabs
 

@@ -1,5 +1,5 @@
 import ../rules/mills { plans, played }
-import ../playing { reckless }
+import ../testing/moves { reckless }
 
 test "after a snap the spindle falls to the floor, and the camera goes to the frayed end" {
   place = Mill(plans[0])

@@ -1,11 +1,11 @@
 import test_tabs { BrowserTab, becomes_true, css }
-import ../playing { color_at, hold, open_game, play_moves, reckless, snapping_again }
 import ../rules/darning { Run, darn }
-import ../rules/joining { rash }
-import ../rules/mills { plans, played }
 import ../rules/escapes { Escape }
+import ../rules/mills { plans, played }
 import ../rules/recording { demos }
 import ../rules/skein { Tag }
+import ../testing/moves { rash, reckless, snapping_again }
+import ../testing/playing { color_at, hold, open_game, play_moves }
 
 fn hank_of(stretches: List<Stretch>, tied_at: [Size]) -> Hank {
   tied = tied_at.map(at => Tag { escape: Escape { at, pull: 170, strength: 180, room: 0 }, at })

@@ -1,11 +1,12 @@
 import random
 import test_tabs { BoundingBox, BrowserTab, css, wait }
-import ../playing { color_at, hold, open_game, play_moves, reckless }
 import ../rules/darning { Run, darn }
 import ../rules/descent { Event }
 import ../rules/mill { Mill }
 import ../rules/mills { plans, played }
 import ../rules/recording
+import ../testing/moves { random_presses, reckless }
+import ../testing/playing { color_at, hold, open_game, play_moves }
 import ./effects { Effects }
 import ./hanging
 import ./scene
@@ -314,11 +315,7 @@ test "however the yarn lies, the marked point is as far along it as its weakest 
 ) {
   var rng = random.new(seed)
   number = rng.below(plans.size)
-  var moves: Text = recording.demos[number][..rng.below(30)]
-  for _ in 0..4 {
-    moves.add(["1", "3", "4", "5", "6", "8", "a", "c"][rng.below(8)].repeat(rng.between(1, 7)))
-  }
-
+  moves = recording.demos[number][..rng.below(30)] + random_presses(4, edit rng, among: "134568ac")
   var replay = Replay(number)
   for _ in 0..moves.size {
     replay.play(moves, 6)
@@ -552,11 +549,7 @@ test "all through any descent, the spindle, the mark and its tag are in sight an
   var rng = random.new(seed)
   number = rng.below(plans.size)
   demo = recording.demos[number]
-  var moves: Text = demo[..rng.below(demo.size + 1)]
-  for _ in 0..5 {
-    moves.add("123456789abc"[rng.below(12)..][..1].repeat(rng.between(1, 7)))
-  }
-
+  moves = demo[..rng.below(demo.size + 1)] + random_presses(5, edit rng, among: "123456789abc")
   var replay = Replay(number)
   for _ in 0..moves.size * 3 {
     if replay.trip.outcome() == :snapped { return }

@@ -1,5 +1,5 @@
-import ./darning { Run, darn, hurried, loose_run }
-import ./joining { rash }
+import ../testing/moves { hurried, rash }
+import ./darning { Run, darn, loose_run }
 import ./mills { plans, played }
 
 fn advice_after(number: Size, moves: Str) -> Text {

@@ -1,5 +1,6 @@
 // Holding Climb in the real mills.
 import random
+import ../testing/moves { random_presses }
 import ./descent { Controls, Descent, Event }
 import ./mill { Mill }
 import ./mills { plans }
@@ -106,11 +107,8 @@ test "so does sound yarn that has strayed from a demo" {
   var rng = random.new(1), climbs = 0
   for _ in 0..200 {
     number = rng.below(plans.size)
-    var moves: Text = demos[number][..rng.below(demos[number].size)]
-    for _ in 0..3 {
-      moves.add(["1", "2", "3", "4", "5", "6"][rng.below(6)].repeat(rng.between(1, 6)))
-    }
-
+    moves = demos[number][..rng.below(demos[number].size)]
+      + random_presses(3, edit rng, among: "123456", most_beats: 6)
     place = Mill(plans[number])
     var trip = hanging_after(place, moves)
     if trip.outcome() != :underway or not is_sound(trip) { continue }

@@ -1,4 +1,5 @@
 // Holding Darn in the real mills.
+import ../testing/moves { hurried }
 import ./descent { Controls, Descent, Event }
 import ./mill { Mill }
 import ./mills { plans }
@@ -38,8 +39,6 @@ pub fn Run.darns(self) -> Int { @trip.yarn.stretches.count(it => it.is_darned) }
 
 fn Run.fleeces(self) -> List<Int> { @trip.yarn.stretches.map(it => Int(it.fleece)) }
 fn Run.has_thin_yarn(self) -> Bool { @trip.yarn.stretches.any(it => it.is_thin()) }
-
-pub const hurried = "bbbbbbbb55555"
 
 test "presses of under 200 ms don't add up to a darn" {
   var run = Run(3, hurried)

@@ -1,10 +1,11 @@
 // Joining snapped yarn in the real mills.
 import random
+import ../testing/moves { random_presses, rash, reckless, wild_moves }
 import ./darning { Run, darn }
 import ./descent { Controls, Descent }
 import ./escapes { Join }
 import ./mills { plans }
-import ./perch { perches, wild_moves }
+import ./perch { perches }
 import ./prizes { rosettes_for }
 import ./recording { demos }
 import ./yarn { leader_size }
@@ -37,7 +38,7 @@ fn Run.hangs_still(edit self, milliseconds: Int) -> Bool {
 }
 
 test "a join takes the spindle back to the last floor, and darns and knots the break" {
-  var run = Run(0, "bbbbbbbb55444444666666")
+  var run = Run(0, reckless)
   expect (run.trip.pull, run.mark(), run.tenths()) == (146, (72, 34), 46)
   escapes = copy run.trip.watch.escapes
   run.join()
@@ -54,10 +55,8 @@ test "a join takes the spindle back to the last floor, and darns and knots the b
   expect run.trip.watch.joins.map(it => it.is_unpicked) == [true]
 }
 
-pub const overswung = demos[4][..172] + "666664444446666"
-
 test "sound yarn that snapped is knotted but not darned, and keeps its way through four floors" {
-  var run = Run(4, overswung)
+  var run = Run(4, demos[4][..172] + "666664444446666")
   expect (run.trip.pull, run.mark(), run.tenths()) == (183, (180, 13), 447)
   before = copy run.trip
   run.join()
@@ -91,9 +90,6 @@ test "from the Counting house, that can be just one floor further" {
   run.join()
   expect run.is_atop("Stair tower") and run.trip.yarn.strength() >= 60 and run.hangs_still(4000)
 }
-
-// This snaps in Teasel Mill's first room.
-pub const rash = "2aaa888"
 
 test "with no floor passed, a join goes back to the leader, and there are only three" {
   var run = Run(1, rash)
@@ -144,13 +140,13 @@ test "after any snap, a join goes back no further than it must, and hanging brea
   var rng = random.new(1), at_floor = 0, at_leader = 0
   for _ in 0..60 {
     number = rng.below(plans.size)
-    var run = Run(number, wild_moves(number, edit rng))
+    var run = Run(number, wild_moves(number, 6, edit rng))
     for _ in 0..12 {
       if run.trip.outcome() == :underway {
         // A long wait runs the spin down, and then a hurry makes the weakest yarn.
         if rng.below(4) == 0 { run.hold(Controls {}, 50_000) }
         if rng.below(4) == 0 { run.hold(darn, 700) }
-        run.play(["a", "b", "c"][rng.below(3)].repeat(rng.between(3, 12)))
+        run.play(random_presses(1, edit rng, among: "abc", fewest_beats: 3, most_beats: 12))
         run.play(["444446666644444", "7779", "9997"][rng.below(3)])
       }
 

@@ -1,4 +1,5 @@
 import random
+import ../testing/moves { wild_moves }
 import ./descent { Descent, Event }
 import ./mill { Mill }
 import ./recording
@@ -35,20 +36,13 @@ test "Thrift Mill has too little fleece for even yarn, even straight down" {
   expect F64(all_fleece) < place.basket.y - mill.basket_depth / 2.0 - mill.hook_height
 }
 
-// A player who mashes the keys, after following the demo for a while to get deep into the mill.
 test "wild play in any mill leaves the spindle indoors, and the yarn clear of everything" (
   seed: u16,
 ) {
   var rng = random.new(seed)
   number = rng.below(plans.size)
-  demo = recording.demos[number]
-  var moves: Text = demo[..rng.below(demo.size)]
-  for _ in 0..10 {
-    moves.add(["1", "3", "4", "6", "7", "9", "a", "c"][rng.below(8)].repeat(rng.between(1, 7)))
-  }
-
   place = Mill(plans[number])
-  trip = played(number, moves)
+  trip = played(number, wild_moves(number, 10, edit rng))
   expect 0.0 < trip.spindle.position.x < mill.width
     and 0.0 < trip.spindle.position.y < place.depth()
   for share in 0..=300 {
@@ -65,12 +59,7 @@ test "a descent without repairs plays as it always has" {
   var rng = random.new(7), trips = List<Descent>()
   for _ in 0..100 {
     number = rng.below(plans.size)
-    var moves: Text = recording.demos[number][..rng.below(recording.demos[number].size)]
-    for _ in 0..10 {
-      moves.add(["1", "3", "4", "6", "7", "9", "a", "c"][rng.below(8)].repeat(rng.between(1, 7)))
-    }
-
-    trips.push(played(number, moves))
+    trips.push(played(number, wild_moves(number, 10, edit rng)))
   }
 
   expect [

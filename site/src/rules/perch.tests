@@ -1,17 +1,7 @@
 import math { pi, tau }
-import random { Rng }
+import random
+import ../testing/moves { wild_moves }
 import ./mills { plans, played }
-import ./recording { demos }
-
-// Follows a demo for a while, to get deep into the mill, and then mashes the keys.
-pub fn wild_moves(number: Size, edit rng: Rng) -> Text {
-  var moves: Text = demos[number][..rng.below(demos[number].size)]
-  for _ in 0..6 {
-    moves.add(["1", "3", "4", "6", "7", "9", "a", "c"][rng.below(8)].repeat(rng.between(1, 7)))
-  }
-
-  moves
-}
 
 fn gap_to_solids(place: Mill, point: Vector) -> F64 {
   var gap = mill.width
@@ -77,7 +67,7 @@ test "after wild play, each perch is plumb and clear, and its yarn keeps its way
   var rng = random.new(seed)
   number = rng.below(plans.size)
   place = Mill(plans[number])
-  trip = played(number, wild_moves(number, edit rng))
+  trip = played(number, wild_moves(number, 6, edit rng))
   found = perches(place, trip.spindle.position, trip.route).reversed()
   expect found.size == place.room_at(trip.spindle.position.y - 100.0)
   for i, perch in found {

@@ -1,7 +1,7 @@
 import ./mill
 import ./mills { plans, played, played_in }
-import ./vector { at }
 import ./recording { demos }
+import ./vector { at }
 
 test "a snap wins nothing, even with no kinks and time to spare" {
   trip = played(0, "bbbbbbbb4444466666")

@@ -1,11 +1,10 @@
 // Signs in the real mills.
 import random
+import ../testing/moves { rash, reckless, wild_moves }
 import ./darning { Run }
 import ./descent { Controls }
-import ./joining { rash }
 import ./mill
 import ./mills { plans }
-import ./perch { wild_moves }
 import ./recording { controls_at, demos, ticks_a_beat }
 import ./spinner { tick_ms }
 
@@ -90,7 +89,7 @@ test "a snap takes the sign down, and a join puts it up with the clock's new tim
 }
 
 test "a join under a floor has the sign of the room where the spindle hangs" {
-  var game = Signed(0, "bbbbbbbb55444444666666")
+  var game = Signed(0, reckless)
   game.join()
   expect game.shown() == "Carding room: Room 2 of 3 · 14.6 s"
   expect game.changes("5".repeat(20)) == [(176, "")]
@@ -154,7 +153,7 @@ test "in wild play with joins, the sign agrees with the spindle's history" {
     number = rng.below(plans.size)
     var game = Signed(number, "")
     var heights: List<F64> = [game.run.trip.spindle.position.y]
-    for move in (wild_moves(number, edit rng) + "bbbbbb7779".repeat(4)).bytes {
+    for move in (wild_moves(number, 6, edit rng) + "bbbbbb7779".repeat(4)).bytes {
       for _ in 0..ticks_a_beat {
         game.tick(recording.controls_for(move))
         heights.push(game.run.trip.spindle.position.y)

@@ -1,3 +1,4 @@
+import ../testing/moves { reckless }
 import ./darning { Run }
 import ./mills { played }
 
@@ -47,7 +48,7 @@ test "a break that's blamed on a short hurry has thin yarn in its figures" {
 }
 
 test "a join's tag is on its knot, then at the end once that's unpicked, and then in its old place" {
-  var run = Run(0, "bbbbbbbb55444444666666")
+  var run = Run(0, reckless)
   run.join()
   expect Skein(run.trip).joins.map(it => (it.at, it.join.is_unpicked)) == [(34, false)]
   expect Skein(run.trip).darns() == 1

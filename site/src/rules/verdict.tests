@@ -1,4 +1,4 @@
-import ../playing { reckless }
+import ../testing/moves { reckless }
 import ./mills { plans, played }
 import ./prizes { Rosette }
 import ./recording { demos }

@@ -1,13 +1,7 @@
 // Helpers for page tests that play the game.
 import test_tabs { BrowserTab, css, open_blank_tab, wait }
-import ./rules/recording { controls_for }
-import ./rules/spinner { steady_pace }
-
-// A long hurry and then a swing, which snaps the yarn in Lark Mill.
-pub const reckless = "bbbbbbbb55444444666666"
-
-// After that has been joined, this snaps it again.
-pub const snapping_again = "bbbb8888"
+import ../rules/recording { controls_for }
+import ../rules/spinner { steady_pace }
 
 // Every frame has to be drawn, so these tests use few of them, in a small window.
 pub fn open_menu(
