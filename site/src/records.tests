@@ -1,8 +1,9 @@
 import test_tabs { BrowserTab, css, wait }
-import ./rules/mills { plans, played }
+import ./rules/mills { plans }
 import ./rules/recording { demos }
-import ./testing/moves { rash, reckless }
+import ./testing/moves { rash, reckless, rest }
 import ./testing/playing { open_game, open_menu, play_moves }
+import ./testing/run { Run }
 
 with test_tabs
 
@@ -85,5 +86,5 @@ test "a landing after a join is recorded by the clock, with its 10 s" {
   tab.click("All mills")
 
   // The snap came at 1.6 s, and the demo takes 21.0 s by itself.
-  expect played(1, demos[1]).milliseconds() / 100 == 210 and shown(tab) == (["32.6 s"], 3)
+  expect Run(1, demos[1] + rest).trip.milliseconds() / 100 == 210 and shown(tab) == (["32.6 s"], 3)
 }

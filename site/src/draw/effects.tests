@@ -1,9 +1,8 @@
-import ../rules/mills { plans, played }
 import ../testing/moves { reckless }
+import ../testing/run { Run }
 
 test "after a snap the spindle falls to the floor, and the camera goes to the frayed end" {
-  place = Mill(plans[0])
-  trip = played(0, reckless)
+  Run { place, trip } = Run(0, reckless)
   var extras = Effects(trip)
   extras.react(:snapped, trip)
   for _ in 0..40 { extras.advance(place, trip, 0.1) }

@@ -1,11 +1,11 @@
 import test_tabs { BrowserTab, becomes_true, css }
-import ../rules/darning { Run, darn }
 import ../rules/escapes { Escape }
-import ../rules/mills { plans, played }
+import ../rules/mills { plans }
 import ../rules/recording { demos }
 import ../rules/skein { Tag }
-import ../testing/moves { rash, reckless, snapping_again }
+import ../testing/moves { rash, reckless, rest, snapping_again }
 import ../testing/playing { color_at, hold, open_game, play_moves }
+import ../testing/run { Run, darn }
 
 fn hank_of(stretches: List<Stretch>, tied_at: [Size]) -> Hank {
   tied = tied_at.map(at => Tag { escape: Escape { at, pull: 170, strength: 180, room: 0 }, at })
@@ -81,7 +81,7 @@ test "the picture has the yarn in its colors, a tag for each escape, and a ring 
   set_time_limit(2m)
   tab = open_game()
   play_moves(tab, reckless, then_wait: 3500ms)
-  made = Skein(played(0, reckless))
+  made = Skein(Run(0, reckless).trip)
   laid = Hank(made)
   lies = laid.lies
   expect color_in_picture(tab, lies[2].point(0.3), laid) == wool.color_of(:cream)
@@ -108,7 +108,7 @@ test "the ring, the tags and all of the yarn are there as soon as the result ope
   tab = open_game()
   play_moves(tab, reckless, then_wait: 0s)
   expect becomes_true(3s, () => tab.is_visible("Snapped!"))
-  laid = Hank(Skein(played(0, reckless)))
+  laid = Hank(Skein(Run(0, reckless).trip))
   expect color_in_picture(tab, laid.lies[34].point(0.5) + at(0.0, 14.0), laid) == mark.color
   expect laid.tagging.spots.map(it => color_in_picture(tab, it.position() + at(7.0, 0.0), laid))
     == [tag_color, tag_color]
@@ -123,7 +123,7 @@ test "a slub is drawn fatter than the yarn on either side of it" with test_tabs 
   moves = "255555bbbbbbbb55444444666666"
   tab = open_game()
   play_moves(tab, moves, then_wait: 3500ms)
-  made = Skein(played(0, moves))
+  made = Skein(Run(0, moves + rest).trip)
   slub = made.stretches.find_where(it => it.is_slub()) else panic("the pause left no slub")
   laid = Hank(made)
   lies = laid.lies
@@ -154,7 +154,7 @@ test "every slub and kink can be seen on a crowded skein" with test_tabs {
   )
   tab = open_game(mill: plans[number].name)
   play_moves(tab, moves, then_wait: 3500ms)
-  laid = Hank(Skein(played(number, moves)))
+  laid = Hank(Skein(Run(number, moves + rest).trip))
   expect laid.made.slubs() > 0 and laid.made.kinks() > 0
   bulge = [at(-7.0, 8.0), at(7.0, 8.0), at(-7.0, -8.0), at(7.0, -8.0)]
   for i, yarn in laid.made.stretches {
@@ -250,7 +250,7 @@ test "yarn that's still to wind on is dimmed evenly" with test_tabs {
   tab = open_game()
   play_moves(tab, demos[0], then_wait: 0s)
   expect becomes_true(3s, () => tab.is_visible("Safe in the basket"))
-  laid = Hank(Skein(played(0, demos[0])))
+  laid = Hank(Skein(Run(0, demos[0] + rest).trip))
   for i in 100..110 {
     reds = [0.22, 0.35, 0.8, 0.92].map(share => {
       color_in_picture(tab, laid.lies[i].point(share), laid)[1..3].parse_digits(16)

@@ -1,12 +1,12 @@
 import random
 import test_tabs { BoundingBox, BrowserTab, css, wait }
-import ../rules/darning { Run, darn }
 import ../rules/descent { Event }
 import ../rules/mill { Mill }
-import ../rules/mills { plans, played }
+import ../rules/mills { plans }
 import ../rules/recording
-import ../testing/moves { random_presses, reckless }
+import ../testing/moves { random_presses, reckless, rest }
 import ../testing/playing { color_at, hold, open_game, play_moves }
+import ../testing/run { Run, darn }
 import ./effects { Effects }
 import ./hanging
 import ./scene
@@ -26,7 +26,7 @@ test "the mark is on the screen wherever its stretch is" (y: i16, width: Pixels,
 
 test "the mark is on the thin stretch, and says how far off it is when it's out of sight" {
   // The hurry comes after about 160 cm of line, and is over by 270 cm. The hook is at 40 cm.
-  trip = played(0, "22bbb222")
+  trip = Run(0, "22bbb222" + rest).trip
   point = marked_point(trip, hanging.yarn_points(trip))
   expect point.x.is_near(400.0, 0.1) and 290.0 < point.y < 330.0
 
@@ -38,7 +38,7 @@ test "the mark is on the thin stretch, and says how far off it is when it's out 
 }
 
 test "under a sign, the mark waits below the board and says how far off its stretch is" {
-  trip = played(0, "22bbb222")
+  trip = Run(0, "22bbb222" + rest).trip
   point = marked_point(trip, hanging.yarn_points(trip))
   bare = Camera { width: 844.0, height: 780.0, focus: point + at(0.0, 365.0) }
   expect placement(point, no_spindle, bare).position == at(422.0, 25.0)

@@ -1,9 +1,9 @@
-import ../testing/moves { hurried, rash }
-import ./darning { Run, darn, loose_run }
-import ./mills { plans, played }
+import ../testing/moves { hurried, rash, rest }
+import ../testing/run { Run, darn, loose_run }
 
 fn advice_after(number: Size, moves: Str) -> Text {
-  advice_for(played(number, moves), Mill(plans[number]))
+  run = Run(number, moves + rest)
+  advice_for(run.trip, run.place)
 }
 
 test "the advice follows the spindle from room to room" {

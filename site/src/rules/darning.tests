@@ -1,41 +1,9 @@
 // Holding Darn in the real mills.
 import ../testing/moves { hurried }
-import ./descent { Controls, Descent, Event }
-import ./mill { Mill }
-import ./mills { plans }
-import ./recording { controls_for, ticks_a_beat }
-import ./spinner { climbing_pace, steady_pace, tick_ms }
+import ../testing/run { Run, darn, loose_run }
+import ./descent { Controls }
+import ./spinner { climbing_pace }
 import ./yarn { leader_size }
-
-pub const darn = Controls { is_darning: true }
-
-// A descent with its mill.
-pub data Run { place: Mill, trip: Descent }
-
-pub fn Run.new(number: Size, moves: Str) -> Run {
-  place = Mill(plans[number])
-  var run = Run { place, trip: Descent(place) }
-  run.play(moves)
-  run
-}
-
-pub fn Run.hold(edit self, controls: Controls, milliseconds: Int) {
-  var events = List<Event>()
-  for _ in 0..milliseconds / tick_ms { @trip.step(@place, controls, edit events) }
-}
-
-pub fn Run.play(edit self, moves: Str) {
-  for move in moves.bytes { @hold(controls_for(move), ticks_a_beat * tick_ms) }
-}
-
-pub fn Run.join(edit self) { @trip.join(@place) }
-
-// The marked stretch's strength, and how many whole tenths of a meter it is from the hook.
-pub fn Run.mark(self) -> (Int, Int) {
-  (@trip.yarn.strength(), @trip.yarn.length_before(@trip.yarn.weakest()) / 10)
-}
-
-pub fn Run.darns(self) -> Int { @trip.yarn.stretches.count(it => it.is_darned) }
 
 fn Run.fleeces(self) -> List<Int> { @trip.yarn.stretches.map(it => Int(it.fleece)) }
 fn Run.has_thin_yarn(self) -> Bool { @trip.yarn.stretches.any(it => it.is_thin()) }
@@ -80,15 +48,6 @@ test "darns can use the very last of the fleece" {
   expect run.trip.yarn.unspun == 44
   run.hold(darn, 10_000)
   expect (run.darns(), run.trip.yarn.unspun) == (15, 0) and not run.has_thin_yarn()
-}
-
-// A minute's wait runs the spin down, so the yarn comes out loose.
-pub fn loose_run(letting_out_ms: Int) -> Run {
-  var run = Run(0, "")
-  run.hold(Controls {}, 60_000)
-  run.hold(Controls { pace: steady_pace }, letting_out_ms)
-  run.hold(Controls {}, 4000)
-  run
 }
 
 test "nothing is darned while the spin is under 40" {

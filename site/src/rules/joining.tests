@@ -1,7 +1,7 @@
 // Joining snapped yarn in the real mills.
 import random
-import ../testing/moves { random_presses, rash, reckless, wild_moves }
-import ./darning { Run, darn }
+import ../testing/moves { random_presses, rash, reckless, rest, wild_moves }
+import ../testing/run { Run, darn }
 import ./descent { Controls, Descent }
 import ./escapes { Join }
 import ./mills { plans }
@@ -10,8 +10,6 @@ import ./prizes { rosettes_for }
 import ./recording { demos }
 import ./yarn { leader_size }
 
-// The clock, to the nearest tenth of a second.
-fn Run.tenths(self) -> Int { (@trip.milliseconds() + 50) / 100 }
 fn Run.tufts_gathered(self) -> Int { @place.tufts.size - @trip.tufts.size }
 
 // Whether the spindle hangs at the top of this room.
@@ -39,13 +37,13 @@ fn Run.hangs_still(edit self, milliseconds: Int) -> Bool {
 
 test "a join takes the spindle back to the last floor, and darns and knots the break" {
   var run = Run(0, reckless)
-  expect (run.trip.pull, run.mark(), run.tenths()) == (146, (72, 34), 46)
+  expect (run.trip.pull, run.mark(), run.clock()) == (146, (72, 34), "4.6 s")
   escapes = copy run.trip.watch.escapes
   run.join()
   expect run.is_atop("Carding room") and 370 <= run.trip.yarn.length() <= 430
   broken = copy run.trip.yarn.stretches[34]
   expect broken.is_knotted and broken.is_darned and broken.strength() == 180
-  expect (run.mark(), run.tenths(), run.trip.spinner.spin) == ((72, 35), 146, 70.0)
+  expect (run.mark(), run.clock(), run.trip.spinner.spin) == ((72, 35), "14.6 s", 70.0)
   expect (run.tufts_gathered(), run.trip.yarn.collected) == (1, 1182)
   expect run.trip.is_waiting() and run.hangs_still(4000) and not run.trip.is_waiting()
   expect escapes.size == 2 and run.trip.watch.escapes == escapes
@@ -57,11 +55,11 @@ test "a join takes the spindle back to the last floor, and darns and knots the b
 
 test "sound yarn that snapped is knotted but not darned, and keeps its way through four floors" {
   var run = Run(4, demos[4][..172] + "666664444446666")
-  expect (run.trip.pull, run.mark(), run.tenths()) == (183, (180, 13), 447)
+  expect (run.trip.pull, run.mark(), run.clock()) == (183, (180, 13), "44.6 s")
   before = copy run.trip
   run.join()
   expect run.is_atop("Great hall") and 2170 <= run.trip.yarn.length() <= 2230
-  expect (run.mark(), run.tenths(), run.tufts_gathered()) == ((180, 13), 547, 7)
+  expect (run.mark(), run.clock(), run.tufts_gathered()) == ((180, 13), "54.6 s", 7)
   expect run.trip.yarn.marked().is_knotted and run.darns() == 0
 
   // The yarn hasn't moved at all above its last corner, which is the Dye house's post.
@@ -77,7 +75,7 @@ test "a join goes back further if a stretch under 60 g would remain" {
   var run = Run(0, "5".repeat(200) + "bbbbbbbbbb1")
   expect (run.trip.outcome(), run.trip.pull, run.mark()) == (:snapped, 60, (59, 34))
   run.join()
-  expect run.is_on_leader() and run.trip.yarn.strength() == 198 and run.tenths() == 605
+  expect run.is_on_leader() and run.trip.yarn.strength() == 198 and run.clock() == "60.4 s"
   expect (run.trip.yarn.unspun, run.trip.yarn.collected) == (1050, 1182)
   expect run.trip.watch.escapes.map(it => it.is_unpicked) == [true]
   expect run.trip.watch.joins
@@ -93,9 +91,9 @@ test "from the Counting house, that can be just one floor further" {
 
 test "with no floor passed, a join goes back to the leader, and there are only three" {
   var run = Run(1, rash)
-  expect (run.trip.pull, run.trip.yarn.strength(), run.tenths()) == (121, 108, 16)
+  expect (run.trip.pull, run.trip.yarn.strength(), run.clock()) == (121, 108, "1.6 s")
   run.join()
-  expect run.is_on_leader() and run.tenths() == 116
+  expect run.is_on_leader() and run.clock() == "11.6 s"
   expect (run.trip.yarn.unspun, run.trip.yarn.collected) == (950, 1082)
   for left in [2, 1] {
     run.play(rash)
@@ -118,7 +116,7 @@ test "rosettes go by the clock with its 10 s for each join, and are otherwise wo
     run.join()
   }
 
-  run.play(demos[1] + "5555")
+  run.play(demos[1] + rest)
   won = rosettes_for(run.trip, run.place.plan)
   expect won.has(:every_tuft) and won.has(:no_kinks) and won.has(:under_par) == is_under_par
 }

@@ -1,31 +1,20 @@
 import random
-import ../testing/moves { wild_moves }
-import ./descent { Descent, Event }
+import ../testing/moves { rest, wild_moves }
+import ../testing/run { Run }
+import ./descent { Descent }
 import ./mill { Mill }
 import ./recording
 
-pub fn played(number: Size, moves: Str) -> Descent { played_in(plans[number], moves) }
-
-pub fn played_in(plan: Plan, moves: Str) -> Descent {
-  place = Mill(plan)
-  var trip = Descent(place), events = List<Event>()
-  while trip.outcome() == :underway and trip.ticks < (moves.size + 4) * recording.ticks_a_beat {
-    trip.step(place, recording.controls_at(moves, trip.ticks), edit events)
-  }
-
-  trip
-}
-
 test "each mill's demo lands with every tuft and no kink, well inside par" {
   number = each(0..plans.size)
-  trip = played(number, recording.demos[number])
+  trip = Run(number, recording.demos[number] + rest).trip
   expect trip.outcome() == :landed and trip.tufts.is_empty()
   expect not trip.yarn.stretches.any(it => it.is_kinked())
   expect trip.seconds() * 1.5 < F64(plans[number].par_seconds)
 }
 
 test "no mill can be finished by only letting out yarn" {
-  expect played(each(0..plans.size), "2".repeat(200)).outcome() != :landed
+  expect Run(each(0..plans.size), "2".repeat(200) + rest).trip.outcome() != :landed
 }
 
 test "Thrift Mill has too little fleece for even yarn, even straight down" {
@@ -42,7 +31,7 @@ test "wild play in any mill leaves the spindle indoors, and the yarn clear of ev
   var rng = random.new(seed)
   number = rng.below(plans.size)
   place = Mill(plans[number])
-  trip = played(number, wild_moves(number, 10, edit rng))
+  trip = Run(number, wild_moves(number, 10, edit rng) + rest).trip
   expect 0.0 < trip.spindle.position.x < mill.width
     and 0.0 < trip.spindle.position.y < place.depth()
   for share in 0..=300 {
@@ -59,7 +48,7 @@ test "a descent without repairs plays as it always has" {
   var rng = random.new(7), trips = List<Descent>()
   for _ in 0..100 {
     number = rng.below(plans.size)
-    trips.push(played(number, wild_moves(number, 10, edit rng)))
+    trips.push(Run(number, wild_moves(number, 10, edit rng) + rest).trip)
   }
 
   expect [

@@ -1,7 +1,8 @@
 import math { pi, tau }
 import random
-import ../testing/moves { wild_moves }
-import ./mills { plans, played }
+import ../testing/moves { rest, wild_moves }
+import ../testing/run { Run }
+import ./mills { plans }
 
 fn gap_to_solids(place: Mill, point: Vector) -> F64 {
   var gap = mill.width
@@ -67,7 +68,7 @@ test "after wild play, each perch is plumb and clear, and its yarn keeps its way
   var rng = random.new(seed)
   number = rng.below(plans.size)
   place = Mill(plans[number])
-  trip = played(number, wild_moves(number, 6, edit rng))
+  trip = Run(number, wild_moves(number, 6, edit rng) + rest).trip
   found = perches(place, trip.spindle.position, trip.route).reversed()
   expect found.size == place.room_at(trip.spindle.position.y - 100.0)
   for i, perch in found {

@@ -1,15 +1,17 @@
+import ../testing/moves { rest }
+import ../testing/run { Run }
 import ./mill
-import ./mills { plans, played, played_in }
+import ./mills { plans }
 import ./recording { demos }
 import ./vector { at }
 
 test "a snap wins nothing, even with no kinks and time to spare" {
-  trip = played(0, "bbbbbbbb4444466666")
+  trip = Run(0, "bbbbbbbb4444466666" + rest).trip
   expect trip.outcome() == :snapped and rosettes_for(trip, plans[0]) == []
 }
 
 test "the first mill's demo takes 11.4 seconds, which is under a par of 12 but not of 11" {
-  trip = played(0, demos[0])
+  trip = Run(0, demos[0] + rest).trip
   expect rosettes_for(trip, Plan { ..plans[0], par_seconds: 12 })
     == [:every_tuft, :no_kinks, :under_par]
   expect rosettes_for(trip, Plan { ..plans[0], par_seconds: 11 }) == [:every_tuft, :no_kinks]
@@ -28,6 +30,7 @@ test "a landing that leaves a tuft behind and kinks the yarn wins neither rosett
   }
 
   plan = Plan { ..plans[0], storeys: [shaft] }
-  trip = played_in(plan, "2".repeat(10) + "5".repeat(6) + "2".repeat(20))
-  expect rosettes_for(trip, plan) == [:under_par]
+  var run = Run.start_in(mill.Mill(plan))
+  run.play("2".repeat(10) + "5".repeat(6) + "2".repeat(20) + rest)
+  expect rosettes_for(run.trip, plan) == [:under_par]
 }

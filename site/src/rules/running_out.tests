@@ -1,15 +1,17 @@
 // Coming to the end of the fleece.
+import ../testing/moves { rest }
+import ../testing/run { Run }
 import ./advice { advice_for }
 import ./descent { Controls, Descent, Event }
 import ./mill { Mill, Plan, Storey }
-import ./mills { plans, played }
+import ./mills { plans }
 import ./spinner { fastest_pace, steady_pace, tick_ms }
 
 const thrift = 3
 
 test "running out of fleece leaves hurried yarn whole" {
   moves = each("bbbb2222222222cccccc", "bc2222222bbbbbb22222")
-  expect played(thrift, moves + "5").outcome() == :underway
+  expect Run(thrift, moves + "5" + rest).trip.outcome() == :underway
 }
 
 test "running out at a steady pace pulls no more than the 69 g that letting go does" {

@@ -1,12 +1,11 @@
 // Signs in the real mills.
 import random
-import ../testing/moves { rash, reckless, wild_moves }
-import ./darning { Run }
+import ../testing/moves { rash, reckless, rest, wild_moves }
+import ../testing/run { Run }
 import ./descent { Controls }
 import ./mill
 import ./mills { plans }
 import ./recording { controls_at, demos, ticks_a_beat }
-import ./spinner { tick_ms }
 
 // A descent with its sign, kept as the game keeps them.
 data Signed { run: Run, sign: Sign }
@@ -19,7 +18,7 @@ fn Signed.new(number: Size, moves: Str) -> Signed {
 }
 
 fn Signed.tick(edit self, controls: Controls) {
-  @run.hold(controls, tick_ms)
+  _ = @run.tick(controls)
   @sign.follow(@run.trip, @run.place)
 }
 
@@ -107,7 +106,7 @@ test "after a join, the rooms below count as not yet reached" {
 test "a clean descent announces each room once, and in order" {
   number = each(0..plans.size)
   var game = Signed(number, "")
-  signs = [game.shown()] + game.changes(demos[number] + "5555").map(it => it.1)
+  signs = [game.shown()] + game.changes(demos[number] + rest).map(it => it.1)
   storeys = plans[number].storeys
   raised = signs.filter(it => not it.is_empty())
   expect raised.size == storeys.size
@@ -123,8 +122,8 @@ test "a landing takes the sign down before its 3 s are up" {
   loft = plans[0].storeys[0]
   cellar = mill.Storey { ..loft, name: "Cellar", height: 200.0, tufts: [] }
   place = Mill(mill.Plan { ..plans[0], storeys: [loft, cellar] })
-  trip = Descent(place)
-  var game = Signed { run: Run { place, trip }, sign: Sign(trip, place) }
+  run = Run.start_in(place)
+  var game = Signed { run, sign: Sign(run.trip, place) }
   expect game.changes("2".repeat(20)) == [(21, "Cellar: Room 2 of 2 · 2.1 s"), (36, "")]
   expect game.run.trip.outcome() == :landed
 }

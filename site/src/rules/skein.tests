@@ -1,6 +1,5 @@
-import ../testing/moves { reckless }
-import ./darning { Run }
-import ./mills { played }
+import ../testing/moves { reckless, rest }
+import ../testing/run { Run }
 
 fn skein_of(stretches: List<Stretch>) -> Skein {
   Skein { stretches, tags: [], weakest: 0, is_broken: true }
@@ -24,10 +23,10 @@ test "a break is blamed on whatever weakened the stretch most" {
 }
 
 test "an escape keeps its tag when its stretch has been unpicked" {
-  before = Skein(played(0, "bbbbbbb5555"))
+  before = Skein(Run(0, "bbbbbbb5555" + rest).trip)
   expect before.tags.map(it => (it.at, it.escape.is_unpicked)) == [(before.weakest, false)]
 
-  after = Skein(played(0, "bbbbbbb5555" + "8".repeat(16)))
+  after = Skein(Run(0, "bbbbbbb5555" + "8".repeat(16) + rest).trip)
   expect after.stretches.size == 12 and after.tags.size >= 1
   expect after.tags.all(it => it.at == 11 and it.escape.is_unpicked)
 }
@@ -36,13 +35,13 @@ test "an escape keeps its tag when its stretch has been unpicked" {
 // pull peaks twice as the hurry ends and once as the climb begins, and falls under 50 g each time.
 test "a close call that was followed by a rest has a tag, though the yarn snaps later" {
   rested = "5".repeat(160) + "bbbbbbbaaaaaa" + "5".repeat(40)
-  made = Skein(played(0, rested + "99997777"))
+  made = Skein(Run(0, rested + "99997777" + rest).trip)
   expect made.is_broken
   expect made.tags.map(it => (it.escape.pull, it.escape.strength)) == [(64, 64), (64, 64), (58, 64)]
 }
 
 test "a break that's blamed on a short hurry has thin yarn in its figures" {
-  made = Skein(played(1, "2466666444aa799"))
+  made = Skein(Run(1, "2466666444aa799" + rest).trip)
   expect made.is_broken and made.stretches[made.weakest].fleece == 8 and made.fault() == :thin
   expect made.thin_length() >= 10
 }

@@ -1,10 +1,11 @@
-import ../testing/moves { reckless }
-import ./mills { plans, played }
+import ../testing/moves { reckless, rest }
+import ../testing/run { Run }
+import ./mills { plans }
 import ./prizes { Rosette }
 import ./recording { demos }
 
 test "a line can't break between the verdict's distance and its unit" {
-  expect verdict_on(played(0, reckless)).contains("3.4\u{a0}m")
+  expect verdict_on(Run(0, reckless).trip).contains("3.4\u{a0}m")
 }
 
 fn has_loose_unit(text: Str) -> Bool {
@@ -13,6 +14,6 @@ fn has_loose_unit(text: Str) -> Bool {
 
 test "no verdict or rosette has a unit that could begin a line" {
   (number, moves) = each((0, demos[0]), (0, reckless), (1, "44444666666111666"))
-  expect not has_loose_unit(verdict_on(played(number, moves)))
+  expect not has_loose_unit(verdict_on(Run(number, moves + rest).trip))
   expect not Rosette.all.any(it => has_loose_unit(it.label(plans[number])))
 }

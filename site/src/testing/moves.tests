@@ -14,6 +14,9 @@ pub const rash = "2aaa888"
 // This leaves the spindle hanging on the thinnest yarn in Thrift Mill.
 pub const hurried = "bbbbbbbb55555"
 
+// About a second with nothing held, in which a demo lands or a swing plays out.
+pub const rest = "5555"
+
 // Each press is one of the moves `among`, held for a few beats.
 pub fn random_presses(
   count: Int,
