@@ -1,13 +1,11 @@
 import random
 import test_tabs { BoundingBox, BrowserTab, css, wait }
-import ../rules/descent { Event }
-import ../rules/mill { Mill }
 import ../rules/mills { plans }
 import ../rules/recording
 import ../testing/moves { random_presses, reckless, rest }
 import ../testing/playing { color_at, hold, open_game, play_moves }
+import ../testing/replay { Replay }
 import ../testing/run { Run, darn }
-import ./effects { Effects }
 import ./hanging
 import ./scene
 import ./wool
@@ -99,27 +97,6 @@ test "the mark and its tag keep clear of each other, the panels, a sign and the 
   expect (spot - spot.nearest_on(left, right)).length() > 12.75 + 10.5
 }
 
-// The game as the page should have it, frame by frame.
-data Replay { place: Mill, trip: Descent, extras: Effects }
-
-fn Replay.new(number: Size) -> Replay {
-  place = Mill(plans[number])
-  trip = Descent(place)
-  Replay { place, trip, extras: Effects(trip) }
-}
-
-// The tests run at 25 frames a second, so a frame has 10 ticks, and a beat has 6 frames.
-fn Replay.play(edit self, moves: Str, frames: Int) {
-  for _ in 0..frames {
-    @extras.advance(@place, @trip, 0.04)
-    for _ in 0..10 {
-      var events = List<Event>()
-      @trip.step(@place, recording.controls_at(moves, @trip.ticks), edit events)
-      for event in events { @extras.react(event, @trip) }
-    }
-  }
-}
-
 // The page's camera, if the mill has this much room on either side.
 fn Replay.lens_on(self, tab: BrowserTab, margin: F64) -> Camera {
   stage = tab.bounding_box(css("#stage"))
@@ -128,18 +105,20 @@ fn Replay.lens_on(self, tab: BrowserTab, margin: F64) -> Camera {
     lens.foot = stage.height - overlays(tab, selector: ".advice span")[0].y
   }
 
-  scene.aim(edit lens, @place, @trip, @extras)
+  scene.aim(edit lens, @run.place, @run.trip, @extras)
   lens
 }
 
 fn Replay.spindle_in(self, lens: Camera) -> Circle {
-  lens.circle_on_screen(hanging.spindle_outline(@trip, @trip.spindle.position))
+  lens.circle_on_screen(hanging.spindle_outline(@run.trip, @run.trip.spindle.position))
 }
 
 // Where the weakest stretch is on the page's canvas.
 fn Replay.stretch_on(self, tab: BrowserTab, margin: F64) -> Vector {
   lens = @lens_on(tab, margin)
-  lens.to_screen(@extras.wreck?.frayed_end() else marked_point(@trip, hanging.yarn_points(@trip)))
+  lens.to_screen(
+    @extras.wreck?.frayed_end() else marked_point(@run.trip, hanging.yarn_points(@run.trip))
+  )
 }
 
 // What the page lays over the canvas, in the canvas's own pixels.
@@ -179,7 +158,7 @@ test "the advice covers neither the mark nor its tag, when the stretch is on the
   tab = open_game(width: 320, height: 568)
   play_moves(tab, moves, then_wait: 0s)
   tab.press("p")
-  var replay = Replay(0)
+  var replay = Replay(Run(0, ""))
   replay.play(moves, moves.size * 6)
 
   // In the last window the advice is so tall that it hides the stretch, and the mark waits above
@@ -209,7 +188,7 @@ test "a sign covers neither the mark nor its tag, which go back to the edge when
   moves = recording.demos[0][..27] + "555555"
   tab = open_game()
   play_moves(tab, moves, then_wait: 0s)
-  var replay = Replay(0)
+  var replay = Replay(Run(0, ""))
   replay.play(moves, moves.size * 6)
   for (signs, y) in [(1, 68.0), (0, 20.0)] {
     tab.press("p")
@@ -242,7 +221,7 @@ test "pausing doesn't hide the mark" with test_tabs {
   play_moves(tab, moves, then_wait: 0s)
   tab.press("p")
   wait(400ms)
-  var replay = Replay(0)
+  var replay = Replay(Run(0, ""))
   replay.play(moves, moves.size * 6)
   spot = replay.stretch_on(tab, 0.0)
   expect tab.is_visible("Paused") and is_red_round(tab, spot, 9.8) and is_uncovered(tab, spot)
@@ -316,12 +295,12 @@ test "however the yarn lies, the marked point is as far along it as its weakest 
   var rng = random.new(seed)
   number = rng.below(plans.size)
   moves = recording.demos[number][..rng.below(30)] + random_presses(4, edit rng, among: "134568ac")
-  var replay = Replay(number)
+  var replay = Replay(Run(number, ""))
   for _ in 0..moves.size {
     replay.play(moves, 6)
-    trip = replay.trip
+    trip = replay.run.trip
     points = hanging.yarn_points(trip)
-    expect (points[0] - replay.place.hook()).length() < 0.01
+    expect (points[0] - replay.run.place.hook()).length() < 0.01
     expect (points[points.size - 1] - trip.spindle.position).length() < 0.01
 
     // A stretch is drawn straight, so its middle cuts a little inside a peg's curve.
@@ -372,9 +351,9 @@ test "the ring is on its stretch and uncovered, on wrapped, slack, kinked or sna
 
   // Pausing holds the yarn still. A wreck can't be paused, so it goes on settling frame by frame.
   tab.press("p")
-  var replay = Replay(lie.mill)
+  var replay = Replay(Run(lie.mill, ""))
   replay.play(lie.moves, lie.moves.size * 6)
-  expect lie.describes(replay.trip)
+  expect lie.describes(replay.run.trip)
   for (width, height, ratio, margin) in [
     (320, 568, 1.0, 0.0), (390, 844, 3.0, 0.0), (568, 320, 2.0, 170.4), (1280, 800, 1.0, 200.0),
   ] {
@@ -395,7 +374,7 @@ test "after a join the ring is on its stretch and uncovered, and a darn shows on
   tab.click("Join the yarn")
   var run = Run(0, reckless)
   run.join()
-  replay = Replay { place: run.place, trip: run.trip, extras: Effects(run.trip) }
+  replay = Replay(run)
   for (width, height, margin) in [
     (320, 480, 0.0), (320, 568, 0.0), (568, 260, 170.4), (844, 390, 200.0), (1280, 800, 200.0),
   ] {
@@ -512,9 +491,9 @@ fn spindle_parts(trip: Descent) -> List<(Vector, F64)> {
 }
 
 fn expect_all_in_sight(replay: Replay, stretch: Vector, view: Camera) {
-  trip = replay.trip
+  trip = replay.run.trip
   var lens = view
-  scene.aim(edit lens, replay.place, trip, replay.extras)
+  scene.aim(edit lens, replay.run.place, trip, replay.extras)
   spindle = replay.spindle_in(lens)
   spot = placement(stretch, spindle, lens)
 
@@ -550,10 +529,10 @@ test "all through any descent, the spindle, the mark and its tag are in sight an
   number = rng.below(plans.size)
   demo = recording.demos[number]
   moves = demo[..rng.below(demo.size + 1)] + random_presses(5, edit rng, among: "123456789abc")
-  var replay = Replay(number)
+  var replay = Replay(Run(number, ""))
   for _ in 0..moves.size * 3 {
-    if replay.trip.outcome() == :snapped { return }
-    stretch = marked_point(replay.trip, hanging.yarn_points(replay.trip))
+    if replay.run.trip.outcome() == :snapped { return }
+    stretch = marked_point(replay.run.trip, hanging.yarn_points(replay.run.trip))
     for view in tight_views {
       foot = [0.0, view.foot / 2.0, view.foot][rng.below(3)]
       for head in [0.0, 48.0] {
@@ -593,12 +572,12 @@ test "once the camera has gone to a break, the tag says that it broke there" wit
   set_time_limit(2m)
   tab = open_game(width: 1280, height: 800)
   play_moves(tab, reckless, then_wait: 1s)
-  var replay = Replay(0)
+  var replay = Replay(Run(0, ""))
   replay.play(reckless, reckless.size * 6 + 25)
   lens = replay.lens_on(tab, 200.0)
   broken = replay.extras.wreck else panic("the yarn held")
   spot = placement(broken.frayed_end(), no_spindle, lens)
-  expect caption(replay.trip, spot) == "Broke here · 72 g"
+  expect caption(replay.run.trip, spot) == "Broke here · 72 g"
 
   // A test can't read a canvas's words, but it can see that the red tag is about as long as these.
   expect is_red_round(tab, spot.position, 9.8) and not is_red_round(tab, spot.position, 6.0)

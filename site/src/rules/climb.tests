@@ -1,60 +1,43 @@
 // Holding Climb in the real mills.
 import random
 import ../testing/moves { random_presses }
-import ./descent { Controls, Descent, Event }
-import ./mill { Mill }
+import ../testing/run { Run }
+import ./descent { Controls, Descent }
 import ./mills { plans }
-import ./recording { controls_for, demos, ticks_a_beat }
+import ./recording { demos }
 import ./spinner { climbing_pace, tick_ms }
 import ./yarn { leader_size }
-
-fn play(edit trip: Descent, place: Mill, moves: Str) {
-  var events = List<Event>()
-  for move in moves.bytes {
-    for _ in 0..ticks_a_beat { trip.step(place, controls_for(move), edit events) }
-  }
-}
 
 // This is 25 beats, or 6 seconds.
 const hang = "5".repeat(25)
 
-fn hanging_after(place: Mill, moves: Str) -> Descent {
-  var trip = Descent(place)
-  play(edit trip, place, moves + hang)
-  trip
-}
-
 // Holds Climb alone, and returns whether that brought the spindle to the leader in time.
-fn climbs_back(edit trip: Descent, place: Mill, within_ms: Int) -> Bool {
-  var events = List<Event>()
+fn Run.climbs_back(edit self, within_ms: Int) -> Bool {
   for _ in 0..within_ms / tick_ms {
-    trip.step(place, Controls { pace: climbing_pace }, edit events)
-    if trip.outcome() != :underway { return false }
-    if trip.yarn.stretches.size == leader_size { return true }
+    _ = @tick(Controls { pace: climbing_pace })
+    if @trip.outcome() != :underway { return false }
+    if @trip.yarn.stretches.size == leader_size { return true }
   }
 
   false
 }
 
 test "Climb brings the spindle round the beam in Teasel Mill, and mends all the yarn" {
-  place = Mill(plans[1])
-  var trip = hanging_after(place, demos[1][..30])
-  expect climbs_back(edit trip, place, 9600)
-  expect trip.yarn.strength() == 198 and trip.yarn.unspun == trip.yarn.collected - 132
+  var run = Run(1, demos[1][..30] + hang)
+  expect run.climbs_back(9600)
+  expect run.trip.yarn.strength() == 198 and run.trip.yarn.unspun == run.trip.yarn.collected - 132
 }
 
 test "Climb brings the spindle up through two floors of Old Titan" {
-  place = Mill(plans[4])
-  var trip = hanging_after(place, demos[4][..90])
-  expect climbs_back(edit trip, place, 14_500)
+  var run = Run(4, demos[4][..90] + hang)
+  expect run.climbs_back(14_500)
 }
 
 test "Climb mends the thinnest yarn in Thrift Mill" {
-  place = Mill(plans[3])
-  var trip = hanging_after(place, "bbbbbbbb")
-  expect trip.yarn.strength() == 72
-  expect climbs_back(edit trip, place, 5000)
-  expect (trip.yarn.unspun, trip.yarn.collected) == (460, 592)
+  var run = Run(3, "bbbbbbbb" + hang)
+  expect run.trip.yarn.strength() == 72
+  expect run.climbs_back(5000)
+  expect (run.trip.yarn.unspun, run.trip.yarn.collected) == (460, 592)
 }
 
 // Sound yarn has 1.25 s for each meter.
@@ -83,19 +66,18 @@ test "from a hang after any move of a demo, sound yarn gets back in time, and mo
     (2, stray_gale),
     (4, stray_titan),
   )
-  place = Mill(plans[number])
-  var demo = Descent(place), weak = 0, weak_back = 0
+  var demo = Run(number, ""), weak = 0, weak_back = 0
   for beat in 0..moves.size {
-    play(edit demo, place, moves[beat..beat + 1])
-    var trip = copy demo
-    play(edit trip, place, hang)
-    if trip.outcome() != :underway { continue }
-    if is_sound(trip) {
-      limit = time_allowed(trip)
-      expect climbs_back(edit trip, place, limit)
+    demo.play(moves[beat..beat + 1])
+    var run = copy demo
+    run.play(hang)
+    if run.trip.outcome() != :underway { continue }
+    if is_sound(run.trip) {
+      limit = time_allowed(run.trip)
+      expect run.climbs_back(limit)
     } else {
       weak += 1
-      if climbs_back(edit trip, place, 120_000) { weak_back += 1 }
+      if run.climbs_back(120_000) { weak_back += 1 }
     }
   }
 
@@ -109,11 +91,10 @@ test "so does sound yarn that has strayed from a demo" {
     number = rng.below(plans.size)
     moves = demos[number][..rng.below(demos[number].size)]
       + random_presses(3, edit rng, among: "123456", most_beats: 6)
-    place = Mill(plans[number])
-    var trip = hanging_after(place, moves)
-    if trip.outcome() != :underway or not is_sound(trip) { continue }
-    limit = time_allowed(trip)
-    expect climbs_back(edit trip, place, limit)
+    var run = Run(number, moves + hang)
+    if run.trip.outcome() != :underway or not is_sound(run.trip) { continue }
+    limit = time_allowed(run.trip)
+    expect run.climbs_back(limit)
     climbs += 1
   }
 
@@ -121,12 +102,10 @@ test "so does sound yarn that has strayed from a demo" {
 }
 
 test "Climb is no shield against a wild swing, which breaks the yarn at its usual strength" {
-  place = Mill(plans[0])
-  var trip = Descent(place)
-  play(edit trip, place, "bbbbbbbb554444446")
-  expect trip.outcome() == :underway
-  play(edit trip, place, each("888", "999"))
-  expect trip.outcome() == :snapped and trip.yarn.strength() == 72 and trip.pull > 72
+  var run = Run(0, "bbbbbbbb554444446")
+  expect run.trip.outcome() == :underway
+  run.play(each("888", "999"))
+  expect run.trip.outcome() == :snapped and run.trip.yarn.strength() == 72 and run.trip.pull > 72
 }
 
 test pace_percent {

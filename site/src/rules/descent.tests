@@ -1,3 +1,4 @@
+import ../testing/run { Run }
 import ./mill { Plan, Solid, Storey }
 import ./spinner { climbing_pace, fastest_pace, steady_pace }
 
@@ -14,70 +15,65 @@ fn hall(basket: F64 = 100.0, solids: List<Solid> = [], tufts: List<Tuft> = []) -
   })
 }
 
-fn Descent.hold(edit self, place: Mill, pace: F64, milliseconds: Int) {
-  var events = List<Event>()
-  for _ in 0..milliseconds / spinner.tick_ms { @step(place, Controls { pace }, edit events) }
-}
+const let_out = Controls { pace: steady_pace }
+const hurry = Controls { pace: fastest_pace }
+const climb_up = Controls { pace: climbing_pace }
 
 // Pushes whichever way the spindle is going, as a child does on a swing.
-fn Descent.pump(edit self, place: Mill, milliseconds: Int) {
-  var events = List<Event>()
+fn Run.pump(edit self, milliseconds: Int) {
   for _ in 0..milliseconds / spinner.tick_ms {
-    @step(place, Controls { push: 1.0.copysign(@spindle.velocity.x) }, edit events)
+    _ = @tick(Controls { push: 1.0.copysign(@trip.spindle.velocity.x) })
   }
 }
 
 test "letting out yarn over the basket lands in it, and stops the clock" {
-  place = hall(basket: 400.0)
-  var trip = Descent(place)
-  trip.hold(place, steady_pace, 9000)
-  expect trip.outcome() == :landed and 4700 < trip.milliseconds() < 5000
+  var run = Run.start_in(hall(basket: 400.0))
+  run.hold(let_out, 9000)
+  expect run.trip.outcome() == :landed and 4700 < run.trip.milliseconds() < 5000
 }
 
 test "a tuft is gathered once, and one that's out of reach stays" {
   near = Tuft { position: at(440.0, 300.0), fleece: 70, dye: :woad }
   far = Tuft { position: at(470.0, 300.0), fleece: 900, dye: :moss }
-  place = hall(tufts: [far, near])
-  var trip = Descent(place)
-  trip.hold(place, steady_pace, 3000)
-  expect trip.yarn.collected == 132 + 800 + 70 and trip.tufts == [far]
+  var run = Run.start_in(hall(tufts: [far, near]))
+  run.hold(let_out, 3000)
+  expect run.trip.yarn.collected == 132 + 800 + 70 and run.trip.tufts == [far]
 }
 
 test "a swing that even yarn bears snaps hurried yarn, at its thinnest" {
   place = hall()
-  var steady = Descent(place), hurried = Descent(place)
-  steady.hold(place, steady_pace, 1700)
-  steady.pump(place, 6000)
-  expect steady.outcome() == :underway
+  var steady = Run.start_in(place), hurried = Run.start_in(place)
+  steady.hold(let_out, 1700)
+  steady.pump(6000)
+  expect steady.trip.outcome() == :underway
 
-  hurried.hold(place, fastest_pace, 1200)
-  hurried.hold(place, 0.0, 500)
-  expect hurried.outcome() == :underway
-  hurried.pump(place, 6000)
-  snap = hurried.yarn.snap else panic("it held")
-  expect hurried.yarn.stretches[snap.at].fleece == hurried.yarn.stretches.map(it => it.fleece).min()
+  hurried.hold(hurry, 1200)
+  hurried.hold(Controls {}, 500)
+  expect hurried.trip.outcome() == :underway
+  hurried.pump(6000)
+  snap = hurried.trip.yarn.snap else panic("it held")
+  expect hurried.trip.yarn.stretches[snap.at].fleece
+    == hurried.trip.yarn.stretches.map(it => it.fleece).min()
 }
 
 test "the thinnest yarn bears a stop, and can be climbed and unpicked" {
-  place = hall()
-  var trip = Descent(place)
-  trip.hold(place, fastest_pace, 1900)
-  trip.hold(place, 0.0, 1500)
-  expect trip.yarn.strength() == 72
-  trip.hold(place, climbing_pace, 5000)
-  expect trip.outcome() == :underway and trip.yarn.strength() == 198
+  var run = Run.start_in(hall())
+  run.hold(hurry, 1900)
+  run.hold(Controls {}, 1500)
+  expect run.trip.yarn.strength() == 72
+  run.hold(climb_up, 5000)
+  expect run.trip.outcome() == :underway and run.trip.yarn.strength() == 198
 }
 
 test "sliding down a beam gives spin, and lying on the floor takes it and makes no yarn" {
   post = Solid { material: :beam, from: at(435.0, 300.0), to: at(435.0, 500.0), radius: 14.0 }
-  place = hall(solids: [post])
-  var trip = Descent(place)
-  trip.hold(place, steady_pace, 1000)
-  expect trip.spinner.spin < 70.0
-  trip.hold(place, steady_pace, 2300)
-  expect trip.spinner.spin > 75.0
-  trip.hold(place, steady_pace, 9000)
-  expect trip.spinner.spin == 0.0 and trip.line_length() < 660.0
+  var run = Run.start_in(hall(solids: [post]))
+  run.hold(let_out, 1000)
+  expect run.trip.spinner.spin < 70.0
+  run.hold(let_out, 2300)
+  expect run.trip.spinner.spin > 75.0
+  run.hold(let_out, 9000)
+  expect run.trip.spinner.spin == 0.0 and run.trip.line_length() < 660.0
 }
 
 type Move {
@@ -89,14 +85,13 @@ type Move {
 test "however it's played, the yarn never passes through anything" (moves: [Move; 12]) {
   bar = Solid { material: :beam, from: at(480.0, 260.0), to: at(640.0, 300.0), radius: 14.0 }
   disc = Solid { material: :iron, from: at(330.0, 240.0), to: at(330.0, 240.0), radius: 18.0 }
-  place = hall(solids: [bar, disc])
-  var trip = Descent(place), events = List<Event>()
+  var run = Run.start_in(hall(solids: [bar, disc]))
   for move in moves {
     controls = Controls { push: F64(move.push), pace: F64(move.pace) * -climbing_pace }
-    for _ in 0..move.tenths * 25 { trip.step(place, controls, edit events) }
+    for _ in 0..move.tenths * 25 { _ = run.tick(controls) }
     for percent in 0..=100 {
-      point = trip.route.point_at(trip.route.length() * F64(percent) / 100.0)
-      for solid in place.solids {
+      point = run.trip.route.point_at(run.trip.route.length() * F64(percent) / 100.0)
+      for solid in run.place.solids {
         expect (point - point.nearest_on(solid.from, solid.to)).length() > solid.radius - 1.0
       }
     }
@@ -105,14 +100,13 @@ test "however it's played, the yarn never passes through anything" (moves: [Move
 
 // The claims say that yarn only goes while the line is shortening. This ties that to the controls.
 test "a player who never climbs never loses a stretch" (moves: [Move; 8]) {
-  place = hall()
-  var trip = Descent(place), events = List<Event>()
+  var run = Run.start_in(hall())
   for move in moves {
     controls = Controls { push: F64(move.push), pace: F64(move.pace + 1) * fastest_pace / 3.0 }
     for _ in 0..move.tenths * 25 {
-      before = trip.yarn.stretches.size
-      trip.step(place, controls, edit events)
-      expect trip.yarn.stretches.size >= before
+      before = run.trip.yarn.stretches.size
+      _ = run.tick(controls)
+      expect run.trip.yarn.stretches.size >= before
     }
   }
 }
@@ -123,19 +117,19 @@ test "a close call that ends in the basket counts, even if it only began on land
   place = hall(basket: 400.0)
   var close_for = Set<Int>()
   for hurry_ms in 2300..2560 by 4 {
-    var trip = Descent(place), events = List<Event>(), close_pulls = List<Int>()
-    trip.hold(place, fastest_pace, hurry_ms)
+    var run = Run.start_in(place), events = List<Event>(), close_pulls = List<Int>()
+    run.hold(hurry, hurry_ms)
     for _ in 0..100 {
-      if trip.outcome() != :underway { break }
-      trip.step(place, Controls {}, edit events)
-      if trip.pull >= 62 { close_pulls.push(trip.pull) }
+      if run.trip.outcome() != :underway { break }
+      events += run.tick(Controls {})
+      if run.trip.pull >= 62 { close_pulls.push(run.trip.pull) }
     }
 
-    if trip.outcome() != :landed { continue }
+    if run.trip.outcome() != :landed { continue }
     close_for.add(close_pulls.size)
-    expect trip.watch.escapes.map(it => (it.pull, it.strength))
+    expect run.trip.watch.escapes.map(it => (it.pull, it.strength))
       == if close_pulls.max() is some(worst) { [(worst, 72)] } else { [] }
-    expect events.count(it => it is :escaped(_)) == trip.watch.escapes.size
+    expect events.count(it => it is :escaped(_)) == run.trip.watch.escapes.size
   }
 
   // Some landings had no close call, one had a single tick of it, and the rest had longer ones.
@@ -143,9 +137,9 @@ test "a close call that ends in the basket counts, even if it only began on land
 }
 
 test "Climb slows for the pull and for a swing, but not for rising, and waits at 128 g on 180 g" {
-  place = hall()
-  var even = Descent(place)
-  even.hold(place, steady_pace, 1000)
+  var run = Run.start_in(hall())
+  run.hold(let_out, 1000)
+  even = run.trip
   expect even.yarn.strength() == 180
   paces = [(50, at(0.0, -300.0)), (50, at(-300.5, 0.0)), (89, Vector {}), (128, Vector {})].map(
     ((pull, velocity)) => Descent {
@@ -158,19 +152,21 @@ test "Climb slows for the pull and for a swing, but not for rising, and waits at
 }
 
 test "holding Climb under a slot that's too narrow doesn't break even yarn, and it resumes once free" {
-  var trip = Descent(hall())
-  trip.hold(hall(), steady_pace, 2000)
-  trip.hold(hall(), 0.0, 1000)
+  var run = Run.start_in(hall())
+  run.hold(let_out, 2000)
+  run.hold(Controls {}, 1000)
 
   // The yarn runs between these rollers. The spindle starts right under them, or has a run at them.
   height = each(19.0, 25.0, 40.0, 120.0)
   rollers = [at(-24.0, -height), at(24.0, -height)].map(offset => {
-    center = trip.spindle.position + offset
+    center = run.trip.spindle.position + offset
     Solid { material: :iron, from: center, to: center, radius: 14.0 }
   })
 
-  trip.hold(hall(solids: rollers), climbing_pace, 5000)
-  expect trip.outcome() == :underway and trip.pull >= 128 and trip.spinner.pace == 0.0
-  trip.hold(hall(), climbing_pace, 4000)
-  expect trip.outcome() == :underway and trip.yarn.stretches.size == yarn.leader_size
+  run.place = hall(solids: rollers)
+  run.hold(climb_up, 5000)
+  expect run.trip.outcome() == :underway and run.trip.pull >= 128 and run.trip.spinner.pace == 0.0
+  run.place = hall()
+  run.hold(climb_up, 4000)
+  expect run.trip.outcome() == :underway and run.trip.yarn.stretches.size == yarn.leader_size
 }

@@ -2,25 +2,25 @@
 // change spoils a recording, point the test at the bottom at that mill, with 5,000 tries, and run
 // it with --optimized to find a new one.
 import random { Rng }
-import ./descent { Descent, Event }
+import ../testing/run { Run }
+import ./descent { Descent }
 import ./mill { Mill, Plan }
 import ./mills { plans }
-import ./recording { controls_for, ticks_a_beat }
 
 type Steering = pump | brake | left | right | straight
 
-data Attempt { trip: Descent, recording: Text = "", presses: Int = 0 }
+data Attempt { run: Run, recording: Text = "", presses: Int = 0 }
 
 // A trip that gathers every tuft, makes no kink, and keeps the yarn at least this strong. Each tuft
 // and each hatch is a stage, and the best attempts at one stage go on to the next.
 fn find_recording(plan: Plan, least_strength: Int, tries: Int) -> Text? {
   place = Mill(plan)
   var rng = random.new(1)
-  var best: List<Attempt> = [Attempt { trip: Descent(place) }]
+  var best: List<Attempt> = [Attempt { run: Run.start_in(place) }]
   for _ in 0..place.rooms.size + place.tufts.size {
     var found = List<Attempt>()
     for _ in 0..tries {
-      if try_stage(try rng.choice(best), place, least_strength, edit rng) is some(attempt) {
+      if try_stage(try rng.choice(best), least_strength, edit rng) is some(attempt) {
         found.push(attempt)
       }
     }
@@ -33,17 +33,20 @@ fn find_recording(plan: Plan, least_strength: Int, tries: Int) -> Text? {
   best.first()?.recording
 }
 
-fn try_stage(take from: Attempt, place: Mill, least_strength: Int, edit rng: Rng) -> Attempt? {
+fn try_stage(take from: Attempt, least_strength: Int, edit rng: Rng) -> Attempt? {
   var attempt = from
-  stage = progress(attempt.trip, place)
+  stage = progress(attempt.run)
   for _ in 0..6 {
     steering = Steering.all[try rng.weighted([5.0, 1.0, 1.0, 1.0, 1.0])]
     row = ["456", "123", "789", "abc"][try rng.weighted([4.0, 5.0, 0.5, 2.0])]
     attempt.presses += 1
     for _ in 0..rng.between(2, if row == "456" { 30 } else if row == "abc" { 4 } else { 10 }) {
-      attempt.play(place, row[column_for(steering, attempt.trip)])
-      if not is_clean(attempt.trip, place, least_strength) { return none }
-      if progress(attempt.trip, place) > stage { return attempt }
+      column = column_for(steering, attempt.run.trip)
+      move = row[column..column + 1]
+      attempt.run.play(move)
+      attempt.recording.add(move)
+      if not is_clean(attempt.run, least_strength) { return none }
+      if progress(attempt.run) > stage { return attempt }
     }
   }
 
@@ -61,13 +64,8 @@ fn column_for(steering: Steering, trip: Descent) -> Size {
   }
 }
 
-fn Attempt.play(edit self, place: Mill, move: u8) {
-  var events = List<Event>()
-  for _ in 0..ticks_a_beat { @trip.step(place, controls_for(move), edit events) }
-  @recording.push_char(Char(move))
-}
-
-fn is_clean(trip: Descent, place: Mill, least_strength: Int) -> Bool {
+fn is_clean(run: Run, least_strength: Int) -> Bool {
+  Run { place, trip } = run
   room = place.room_at(trip.spindle.position.y)
   trip.outcome() != :snapped
     and trip.yarn.strength() >= least_strength
@@ -76,14 +74,15 @@ fn is_clean(trip: Descent, place: Mill, least_strength: Int) -> Bool {
 }
 
 fn merit(attempt: Attempt) -> Int {
-  trip = attempt.trip
+  trip = attempt.run.trip
   trip.spinner.spin.to_int_clamped(0, 70)
     + trip.yarn.unspun / 15
     - trip.milliseconds() / 400
     - attempt.presses
 }
 
-fn progress(trip: Descent, place: Mill) -> Int {
+fn progress(run: Run) -> Int {
+  Run { place, trip } = run
   landed = if trip.outcome() == :landed { 1 } else { 0 }
   place.room_at(trip.spindle.position.y) + place.tufts.size - trip.tufts.size + landed
 }

@@ -2,7 +2,7 @@
 import ../testing/moves { rest }
 import ../testing/run { Run }
 import ./advice { advice_for }
-import ./descent { Controls, Descent, Event }
+import ./descent { Controls, Event }
 import ./mill { Mill, Plan, Storey }
 import ./mills { plans }
 import ./spinner { fastest_pace, steady_pace, tick_ms }
@@ -15,28 +15,27 @@ test "running out of fleece leaves hurried yarn whole" {
 }
 
 test "running out at a steady pace pulls no more than the 69 g that letting go does" {
-  place = Mill(plans[thrift])
-  var trip = Descent(place), events = List<Event>(), greatest = 0
+  var run = Run(thrift, ""), events = List<Event>(), greatest = 0
   for _ in 0..7000 / tick_ms {
-    trip.step(place, Controls { pace: steady_pace }, edit events)
-    if not events.any(it => it is :kinked) { greatest = max(greatest, trip.pull) }
+    events += run.tick(Controls { pace: steady_pace })
+    if not events.any(it => it is :kinked) { greatest = max(greatest, run.trip.pull) }
   }
 
   expect greatest <= 69
-  expect trip.spinner.pace == 0.0 and trip.yarn.unspun < 10
-  expect not trip.yarn.stretches.any(it => it.is_thin())
-  expect advice_for(trip, place).starts_with("Out of fleece")
+  expect run.trip.spinner.pace == 0.0 and run.trip.yarn.unspun < 10
+  expect not run.trip.yarn.stretches.any(it => it.is_thin())
+  expect advice_for(run.trip, run.place).starts_with("Out of fleece")
 }
 
 // The greatest pull in six seconds of a bare shaft, with a key held for the first `held_ms`.
 fn greatest_pull(fleece: u16, pace: F64, held_ms: Int) -> Int {
   shaft = Storey { name: "Shaft", machine: :loom, height: 3000.0, exit: 100.0 }
   place = Mill(Plan { ..plans[thrift], fleece, storeys: [shaft] })
-  var trip = Descent(place), events = List<Event>(), greatest = 0
-  while trip.outcome() == :underway and trip.milliseconds() < 6000 {
-    controls = Controls { pace: if trip.milliseconds() < held_ms { pace } else { 0.0 } }
-    trip.step(place, controls, edit events)
-    greatest = max(greatest, trip.pull)
+  var run = Run.start_in(place), greatest = 0
+  while run.trip.outcome() == :underway and run.trip.milliseconds() < 6000 {
+    controls = Controls { pace: if run.trip.milliseconds() < held_ms { pace } else { 0.0 } }
+    _ = run.tick(controls)
+    greatest = max(greatest, run.trip.pull)
   }
 
   greatest
