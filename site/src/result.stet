@@ -4,7 +4,7 @@ import icons { Icon }
 import ./draw/hank { Hank }
 import ./game
 import ./rosettes { Rosettes }
-import ./rules/escapes { Escape, Join }
+import ./rules/escapes { Incident }
 import ./rules/prizes { rosettes_for }
 import ./rules/skein { Skein, join_letter }
 import ./rules/verdict { verdict_on }
@@ -68,13 +68,13 @@ pub view SaveButton() {
   </button>
 }
 
-fn story(escape: Escape) -> Text {
+fn story(escape: Incident) -> Text {
   unpicked = if escape.is_unpicked { ", since unpicked" } else { "" }
   room = game.place.rooms[escape.room].storey.name
   "{room}: {words.grams(escape.pull)} on {words.grams(escape.strength)}{unpicked}"
 }
 
-fn story_of_join(join: Join) -> Text {
+fn story_of_join(join: Incident) -> Text {
   unpicked = if join.is_unpicked { ", since unpicked" } else { "" }
   room = game.place.rooms[join.room].storey.name
   "{room}: joined after {words.grams(join.pull)} broke {words.grams(join.strength)}{unpicked}"

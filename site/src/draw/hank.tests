@@ -1,5 +1,5 @@
 import test_tabs { BrowserTab, becomes_true, css }
-import ../rules/escapes { Escape }
+import ../rules/escapes { Incident }
 import ../rules/mills { plans }
 import ../rules/recording { demos }
 import ../rules/skein { Tag }
@@ -8,7 +8,7 @@ import ../testing/playing { color_at, hold, open_game, play_moves }
 import ../testing/run { Run, darn }
 
 fn hank_of(stretches: List<Stretch>, tied_at: [Size]) -> Hank {
-  tied = tied_at.map(at => Tag { escape: Escape { at, pull: 170, strength: 180, room: 0 }, at })
+  tied = tied_at.map(at => Tag { escape: Incident { at, pull: 170, strength: 180, room: 0 }, at })
   Hank(Skein { stretches, tags: tied, weakest: 0, is_broken: false })
 }
 

@@ -1,6 +1,6 @@
 // One trip down a mill. It moves in fixed ticks, so the same controls always give the same trip.
 import ./climb
-import ./escapes { Escape, Join, Watch }
+import ./escapes { Incident, Watch }
 import ./mill { Mill, Tuft }
 import ./perch { Perch }
 import ./route { Route }
@@ -29,7 +29,7 @@ pub type Event =
   | brushed(Vector)
   | kinked
   | darned
-  | escaped(Escape)
+  | escaped(Incident)
   | landed
   | snapped
 
@@ -68,7 +68,7 @@ pub type Descent {
     join.is_unpicked or (join.at < @yarn.stretches.size and @yarn.stretches[join.at].is_knotted)
   }
   claim @watch.joins.size <= 3
-  claim every method { escapes.keeps_joins(old @watch.joins, @watch.joins) }
+  claim every method { escapes.keeps_all(old @watch.joins, @watch.joins) }
   claim every method except [join] { @watch.joins.size == old @watch.joins.size }
 
 pub fn Descent.new(place: Mill) -> Descent {
@@ -88,9 +88,9 @@ spec fn fleece_in(tufts: [Tuft]) -> Int { tufts.sum(it => Int(it.fleece)) }
 spec fn Descent.all_fleece(self) -> Int { @yarn.collected + fleece_in(@tufts) }
 
 // Whether an escape has the marked stretch and the pull on the gauge, or else is the earlier one.
-spec fn Descent.accounts_for(self, escape: Escape, earlier: Escape?) -> Bool {
+spec fn Descent.accounts_for(self, escape: Incident, earlier: Incident?) -> Bool {
   (escape.at == @yarn.weakest() and escape.strength == @yarn.strength() and escape.pull == @pull)
-    or (earlier is some(call) and escape == Escape { ..call, is_unpicked: escape.is_unpicked })
+    or (earlier is some(call) and escape == Incident { ..call, is_unpicked: escape.is_unpicked })
 }
 
 pub fn Descent.outcome(self) -> Outcome {
@@ -128,14 +128,14 @@ pub fn Descent.join(edit self, place: Mill) {
 
   // Nothing that was won is lost, and the snap isn't listed as an escape.
   claim identical(@tufts, old @tufts) and @yarn.collected == old @yarn.collected
-  claim escapes.keeps_escapes(old @watch.escapes, @watch.escapes)
+  claim escapes.keeps_all(old @watch.escapes, @watch.escapes)
   claim @watch.escapes.size == old @watch.escapes.size
 
   // The join that's listed is the snap that happened, and it's the only stretch that's altered.
   claim if joins and old @yarn.snap is some(snap) {
     yarn.is_joined(old @yarn.stretches, @yarn.stretches, snap.at)
       and @watch.joins.size == old @watch.joins.size + 1
-      and @watch.joins.last() == Join {
+      and @watch.joins.last() == Incident {
         at: snap.at,
         pull: old @pull,
         strength: old @yarn.stretches[snap.at].strength(),
@@ -146,7 +146,7 @@ pub fn Descent.join(edit self, place: Mill) {
 
   if not @can_join() { return }
   room = place.room_at(@spindle.position.y)
-  @watch.note_join(Join { at: @yarn.weakest(), pull: @pull, strength: @yarn.strength(), room })
+  @watch.note_join(Incident { at: @yarn.weakest(), pull: @pull, strength: @yarn.strength(), room })
   chosen = join_at_first(edit @yarn, perch.perches(place, @spindle.position, @route))
     else perch.on_leader(place)
   @watch.note_size(@yarn.stretches.size)
@@ -227,7 +227,7 @@ pub fn Descent.step(edit self, place: Mill, controls: Controls, edit events: Lis
 
   // No narrow escape is missed. A close call begins with any narrow pull that the yarn survives,
   // and it's only over once it has been added to the escapes, which a landing does at once.
-  claim escapes.keeps_escapes(old @watch.escapes, @watch.escapes)
+  claim escapes.keeps_all(old @watch.escapes, @watch.escapes)
   claim if old @outcome() == :underway and @outcome() != :snapped {
     if old @watch.close_call is not none or escapes.is_narrow(@pull, @yarn.strength()) {
       @watch.escapes.size > old @watch.escapes.size
@@ -268,7 +268,7 @@ pub fn Descent.step(edit self, place: Mill, controls: Controls, edit events: Lis
   if @is_in_basket { events.push(:landed) }
 
   room = place.room_at(@spindle.position.y)
-  moment = Escape { at: @yarn.weakest(), pull: @pull, strength: @yarn.strength(), room }
+  moment = Incident { at: @yarn.weakest(), pull: @pull, strength: @yarn.strength(), room }
   if @watch.note(moment) is some(escape) { events.push(:escaped(escape)) }
 
   // Landing takes the weight off the yarn, which ends any close call.

@@ -5,45 +5,41 @@ import ./spindle
 pub const narrow_percent = 85
 const eased_percent = 70
 
-// `at` is the stretch that nearly went, and `room` is where the spindle was.
-pub data Escape { at: Size, pull: Int, strength: Int, room: Size, is_unpicked: Bool = false }
+// A pull on one stretch, which nearly broke it in an escape, and did break it before a join. `room`
+// is where the spindle was then.
+pub data Incident { at: Size, pull: Int, strength: Int, room: Size, is_unpicked: Bool = false }
 
-// `at` is the stretch that snapped, and the rest is as it was at the snap.
-pub data Join { at: Size, pull: Int, strength: Int, room: Size, is_unpicked: Bool = false }
-
-fn Escape.reaches(self, percent: Int) -> Bool { @pull * 100 >= @strength * percent }
-fn Escape.spare(self) -> Int { @strength - @pull }
+fn Incident.reaches(self, percent: Int) -> Bool { @pull * 100 >= @strength * percent }
+fn Incident.spare(self) -> Int { @strength - @pull }
 
 // On the weakest yarn, the spindle's own weight is more than `eased_percent` of the strength.
-fn Escape.is_eased(self) -> Bool {
+fn Incident.is_eased(self) -> Bool {
   not @reaches(if @pull <= spindle.weight { narrow_percent } else { eased_percent })
 }
 
+fn Incident.note_size(edit self, stretches: Size) {
+  if @at >= stretches { @is_unpicked = true }
+}
+
 pub type Watch {
-  pub readonly escapes: List<Escape> = [],
+  pub readonly escapes: List<Incident> = [],
   // The worst moment so far of a close call that isn't over.
-  pub readonly close_call: Escape? = none,
-  pub readonly joins: List<Join> = [],
+  pub readonly close_call: Incident? = none,
+  pub readonly joins: List<Incident> = [],
 }
   // Nothing is called a narrow escape that wasn't one.
   claim every escape in @escapes { is_narrow(escape.pull, escape.strength) }
   claim if @close_call is some(call) { is_narrow(call.pull, call.strength) }
-  claim every method { keeps_escapes(old @escapes, @escapes) }
-  claim every method { keeps_joins(old @joins, @joins) }
+  claim every method { keeps_all(old @escapes, @escapes) }
+  claim every method { keeps_all(old @joins, @joins) }
   claim every method except [note_join] { @joins.size == old @joins.size }
 
 pub spec fn is_narrow(pull: Int, strength: Int) -> Bool { pull * 100 >= strength * 85 }
 
-// No escape is lost or rewritten, though its stretch may have been unpicked since.
-pub spec fn keeps_escapes(before: [Escape], after: [Escape]) -> Bool {
-  before.size <= after.size and every i, escape in before {
-    after[i] == escape or after[i] == Escape { ..escape, is_unpicked: true }
-  }
-}
-
-pub spec fn keeps_joins(before: [Join], after: [Join]) -> Bool {
-  before.size <= after.size and every i, join in before {
-    after[i] == join or after[i] == Join { ..join, is_unpicked: true }
+// None is lost or rewritten, though its stretch may have been unpicked since.
+pub spec fn keeps_all(before: [Incident], after: [Incident]) -> Bool {
+  before.size <= after.size and every i, it in before {
+    after[i] == it or after[i] == Incident { ..it, is_unpicked: true }
   }
 }
 
@@ -60,19 +56,13 @@ pub fn Watch.note_size(edit self, stretches: Size) {
     @joins[i].is_unpicked == (before.is_unpicked or before.at >= stretches)
   }
 
-  for edit join in @joins {
-    if join.at >= stretches { join.is_unpicked = true }
-  }
-
-  for edit escape in @escapes {
-    if escape.at >= stretches { escape.is_unpicked = true }
-  }
-
-  if edit @close_call is some(call) and call.at >= stretches { call.is_unpicked = true }
+  for edit escape in @escapes { escape.note_size(stretches) }
+  for edit join in @joins { join.note_size(stretches) }
+  if edit @close_call is some(call) { call.note_size(stretches) }
 }
 
 // The close call that ended in the snap is no escape.
-pub fn Watch.note_join(edit self, join: Join) {
+pub fn Watch.note_join(edit self, join: Incident) {
   claim @joins == old @joins + [join] and @escapes == old @escapes and @close_call is none
 
   @close_call = none
@@ -80,7 +70,7 @@ pub fn Watch.note_join(edit self, join: Join) {
 }
 
 // Takes the state of the yarn at one moment, and returns an escape if one has just ended.
-pub fn Watch.note(edit self, moment: Escape) -> Escape? {
+pub fn Watch.note(edit self, moment: Incident) -> Incident? {
   proved require moment.strength > 0
   spec has_eased = moment.pull * 100 < moment.strength * 70
     or (moment.pull <= 50 and not is_narrow(moment.pull, moment.strength))
@@ -103,7 +93,7 @@ pub fn Watch.note(edit self, moment: Escape) -> Escape? {
 }
 
 // Returns the escape, if there was a close call.
-pub fn Watch.end_close_call(edit self) -> Escape? {
+pub fn Watch.end_close_call(edit self) -> Incident? {
   @escapes.push(try @close_call)
   @close_call.take()
 }

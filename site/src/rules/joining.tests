@@ -3,7 +3,7 @@ import random
 import ../testing/moves { random_presses, rash, reckless, rest, wild_moves }
 import ../testing/run { Run, darn }
 import ./descent { Controls, Descent }
-import ./escapes { Join }
+import ./escapes { Incident }
 import ./mills { plans }
 import ./perch { perches }
 import ./prizes { rosettes_for }
@@ -47,7 +47,7 @@ test "a join takes the spindle back to the last floor, and darns and knots the b
   expect (run.tufts_gathered(), run.trip.yarn.collected) == (1, 1182)
   expect run.trip.is_waiting() and run.hangs_still(4000) and not run.trip.is_waiting()
   expect escapes.size == 2 and run.trip.watch.escapes == escapes
-  expect run.trip.watch.joins == [Join { at: 34, pull: 146, strength: 72, room: 1 }]
+  expect run.trip.watch.joins == [Incident { at: 34, pull: 146, strength: 72, room: 1 }]
 
   run.play("8".repeat(6))
   expect run.trip.watch.joins.map(it => it.is_unpicked) == [true]
@@ -79,7 +79,7 @@ test "a join goes back further if a stretch under 60 g would remain" {
   expect (run.trip.yarn.unspun, run.trip.yarn.collected) == (1050, 1182)
   expect run.trip.watch.escapes.map(it => it.is_unpicked) == [true]
   expect run.trip.watch.joins
-    == [Join { at: 34, pull: 60, strength: 59, room: 1, is_unpicked: true }]
+    == [Incident { at: 34, pull: 60, strength: 59, room: 1, is_unpicked: true }]
 }
 
 test "from the Counting house, that can be just one floor further" {

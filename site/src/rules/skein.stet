@@ -1,6 +1,6 @@
 // The yarn that a descent made, and its story.
 import ./descent { Descent }
-import ./escapes { Escape, Join }
+import ./escapes { Incident }
 import ./stretch { Stretch }
 import ./yarn
 
@@ -9,10 +9,10 @@ pub type Fault = thin | loose | overswung
 
 // A tag is tied on at the stretch that nearly went. If that has been unpicked, the tag goes at the
 // same place in the yarn that replaced it, or else at the end.
-pub data Tag { escape: Escape, at: Size }
+pub data Tag { escape: Incident, at: Size }
 
 // A join's tag goes by the same rules, at the stretch that snapped.
-pub data JoinTag { join: Join, at: Size }
+pub data JoinTag { join: Incident, at: Size }
 
 pub data Skein {
   stretches: List<Stretch>,
