@@ -4,9 +4,8 @@ import icons { Icon }
 import ./draw/hank { Hank }
 import ./game
 import ./rosettes { Rosettes }
-import ./rules/escapes { Incident }
 import ./rules/prizes { rosettes_for }
-import ./rules/skein { Skein, join_letter }
+import ./rules/skein { Skein, Tag }
 import ./rules/verdict { verdict_on }
 import ./words
 
@@ -40,24 +39,21 @@ pub view Summary() {
     <div><dt>"Slubs"</dt><dd>"{@made.slubs()}"</dd></div>
     <div><dt>"Kinks"</dt><dd>"{@made.kinks()}"</dd></div>
     <div><dt>"Thin yarn"</dt><dd>{words.meters(@made.thin_length())}</dd></div>
-    <div><dt>"Narrow escapes"</dt><dd>"{@made.tags.size}"</dd></div>
+    <div><dt>"Narrow escapes"</dt><dd>"{@made.tags_of(:escape).size}"</dd></div>
     <div>
       <dt>"Fleece spun"</dt><dd>"{game.trip.yarn.spun()} of {game.trip.yarn.collected}"</dd>
     </div>
     <div><dt>"Darns"</dt><dd>"{@made.darns()}"</dd></div>
-    <div><dt>"Joins"</dt><dd>"{@made.joins.size}"</dd></div>
+    <div><dt>"Joins"</dt><dd>"{@made.tags_of(:join).size}"</dd></div>
   </dl>
-  if not @made.tags.is_empty() {
-    <ol id="escapes" aria-label="Narrow escapes">
-      for i, tag in @made.tags key i { <li><b>"{i + 1}"</b><span>{story(tag.escape)}</span></li> }
-    </ol>
-  }
+  <Stories id="escapes" aria-label="Narrow escapes" tags={@made.tags_of(:escape)}/>
+  <Stories id="joins" aria-label="Joins" tags={@made.tags_of(:join)}/>
+}
 
-  if not @made.joins.is_empty() {
-    <ol id="joins" aria-label="Joins">
-      for i, tag in @made.joins key i {
-        <li><b>{join_letter(i)}</b><span>{story_of_join(tag.join)}</span></li>
-      }
+view Stories(tags: List<Tag>, ...ol) {
+  if not tags.is_empty() {
+    <ol ...>
+      for tag in tags key tag.number { <li><b>{tag.label()}</b><span>{story(tag)}</span></li> }
     </ol>
   }
 }
@@ -68,16 +64,16 @@ pub view SaveButton() {
   </button>
 }
 
-fn story(escape: Incident) -> Text {
-  unpicked = if escape.is_unpicked { ", since unpicked" } else { "" }
-  room = game.place.rooms[escape.room].storey.name
-  "{room}: {words.grams(escape.pull)} on {words.grams(escape.strength)}{unpicked}"
-}
+fn story(tag: Tag) -> Text {
+  incident = tag.incident
+  (pull, strength) = (words.grams(incident.pull), words.grams(incident.strength))
+  what = match tag.kind {
+    :escape => "{pull} on {strength}"
+    :join => "joined after {pull} broke {strength}"
+  }
 
-fn story_of_join(join: Incident) -> Text {
-  unpicked = if join.is_unpicked { ", since unpicked" } else { "" }
-  room = game.place.rooms[join.room].storey.name
-  "{room}: joined after {words.grams(join.pull)} broke {words.grams(join.strength)}{unpicked}"
+  unpicked = if incident.is_unpicked { ", since unpicked" } else { "" }
+  "{game.place.rooms[incident.room].storey.name}: {what}{unpicked}"
 }
 
 fn wind_on(canvas: HTMLCanvasElement) {

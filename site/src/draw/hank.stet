@@ -1,7 +1,7 @@
 // The finished skein, wound outward round two pegs so that every stretch of it can be seen.
 import browser
 import math { pi }
-import ../rules/skein { Skein, join_letter }
+import ../rules/skein { Skein, Tag, TagKind }
 import ../rules/stretch { Stretch }
 import ../rules/vector { Vector, at, toward }
 import ./mark
@@ -19,7 +19,6 @@ const stretch_length = 24.0
 const inner_radius = 46.0
 const loop_gap = 15.0
 const zoom = 2.2
-const tag_color = "#fff3d0"
 
 // The pegs are this far either side of the middle. A longer yarn is wound on a longer hank, which
 // keeps the skein about the shape of its picture.
@@ -77,17 +76,14 @@ fn whole(length: F64) -> Size { length.ceil().to_int_clamped(0, 999_999) }
 
 // Where everything lies, measured from the middle of the picture before it's scaled to fit.
 pub type Hank { made: Skein, lies: List<Lie>, tagging: Tagging }
-  // Every tag has a spot to be drawn at. The escapes' come first, and then the joins'.
-  claim @tagging.spots.size == @made.tags.size + @made.joins.size
+  // Every tag has a spot to be drawn at.
+  claim @tagging.spots.size == @made.tags.size
 
 pub fn Hank.new(made: Skein) -> Hank {
   lies = winding(made.stretches.size)
-  tagging = tags.place(tied_at(made).map(i => lies[i].point(0.5)), outline_of(made, lies))
+  tagging = tags.place(made.tags.map(it => lies[it.at].point(0.5)), outline_of(made, lies))
   Hank { made, lies, tagging }
 }
-
-// The stretch that each tag's string leads to.
-fn tied_at(made: Skein) -> List<Size> { made.tags.map(it => it.at) + made.joins.map(it => it.at) }
 
 fn Hank.scale(self) -> F64 { height / 2.0 / F64(@tagging.half_height) }
 
@@ -158,27 +154,35 @@ fn draw_yarn(pen: Pen, made: Skein, take lies: List<Lie>) {
 
 fn Hank.draw_marks(self, pen: Pen) {
   positions = @tagging.spots.map(it => it.position())
-  escapes = @made.tags.size
-  for i, tied in tied_at(@made) {
-    color = if i < escapes { tag_color } else { wool.stitch_color }
-    line(pen, @lies[tied].point(0.5), positions[i], 1.5, color)
+  for i, tag in @made.tags {
+    line(pen, @lies[tag.at].point(0.5), positions[i], 1.5, tag_color(tag.kind))
   }
 
   pen.font = "700 12px system-ui, sans-serif"
-  for i, position in positions[escapes..] {
-    corners = [at(1.0, 0.0), at(0.0, 1.0), at(-1.0, 0.0), at(0.0, -1.0)]
-    polygon(pen, corners.map(it => position + it * F64(tags.radius)), wool.stitch_color)
-    pen.fill_style = "#1a1020"
-    pen.fill_text(join_letter(i), position.x, position.y + 4.3)
-  }
-
-  for i, position in positions[..escapes] {
-    disc(pen, position, F64(tags.radius), "#1a1020")
-    disc(pen, position, F64(tags.radius) - 2.0, tag_color)
-    pen.fill_style = "#1a1020"
-    pen.fill_text("{i + 1}", position.x, position.y + 4.3, max_width: 17.0)
-  }
-
+  for i, tag in @made.tags { draw_tag(pen, tag, positions[i]) }
   ring(pen, @lies[@made.weakest].point(0.5), 14.0, 7.0, "#1a1020")
   ring(pen, @lies[@made.weakest].point(0.5), 14.0, 4.0, mark.color)
+}
+
+// The lists in result.css have the same colors and shapes.
+table tag_color(kind: TagKind) -> Str {
+  :escape => "#fff3d0"
+  :join   => wool.stitch_color
+}
+
+fn draw_tag(pen: Pen, tag: Tag, position: Vector) {
+  radius = F64(tags.radius)
+  match tag.kind {
+    :escape => {
+      disc(pen, position, radius, "#1a1020")
+      disc(pen, position, radius - 2.0, tag_color(tag.kind))
+    }
+    :join => {
+      corners = [at(1.0, 0.0), at(0.0, 1.0), at(-1.0, 0.0), at(0.0, -1.0)]
+      polygon(pen, corners.map(it => position + it * radius), tag_color(tag.kind))
+    }
+  }
+
+  pen.fill_style = "#1a1020"
+  pen.fill_text(tag.label(), position.x, position.y + 4.3, max_width: 17.0)
 }

@@ -7,8 +7,14 @@ import ../testing/moves { rash, reckless, rest, snapping_again }
 import ../testing/playing { color_at, hold, open_game, play_moves }
 import ../testing/run { Run, darn }
 
+const escape_color = "#fff3d0"
+
 fn hank_of(stretches: List<Stretch>, tied_at: [Size]) -> Hank {
-  tied = tied_at.map(at => Tag { escape: Incident { at, pull: 170, strength: 180, room: 0 }, at })
+  tied = List.filled_by(tied_at.size, number => {
+    at = tied_at[number]
+    Tag { kind: :escape, number, incident: Incident { at, pull: 170, strength: 180, room: 0 }, at }
+  })
+
   Hank(Skein { stretches, tags: tied, weakest: 0, is_broken: false })
 }
 
@@ -46,7 +52,7 @@ fn Hank.shows_every_tag(self) -> Bool {
     }
   }
 
-  positions.size == @made.tags.size + @made.joins.size
+  positions.size == @made.tags.size
 }
 
 test "tags on one stretch or on its neighbors are apart, inside the picture and off the yarn" {
@@ -88,14 +94,14 @@ test "the picture has the yarn in its colors, a tag for each escape, and a ring 
   expect color_in_picture(tab, lies[22].point(0.3), laid) == wool.color_of(:weld)
   expect color_in_picture(tab, lies[34].point(0.5) + at(0.0, 14.0), laid) == mark.color
   expect laid.tagging.spots.map(it => color_in_picture(tab, it.position() + at(7.0, 0.0), laid))
-    == [tag_color, tag_color]
+    == [escape_color, escape_color]
 
   // The broken stretch is a gap, and both tags have a string that leads to it.
   expect color_in_picture(tab, lies[34].point(0.8), laid) != wool.color_of(:weld)
   expect color_in_picture(tab, lies[35].point(0.8), laid) == wool.color_of(:weld)
   for spot in laid.tagging.spots {
     string = spot.position() + (lies[34].point(0.5) - spot.position()).unit() * 14.0
-    expect color_in_picture(tab, string, laid) == tag_color
+    expect color_in_picture(tab, string, laid) == escape_color
   }
 
   // The last stretch is a kink, whose pigtail is a ring that stands out from the yarn.
@@ -111,7 +117,7 @@ test "the ring, the tags and all of the yarn are there as soon as the result ope
   laid = Hank(Skein(Run(0, reckless).trip))
   expect color_in_picture(tab, laid.lies[34].point(0.5) + at(0.0, 14.0), laid) == mark.color
   expect laid.tagging.spots.map(it => color_in_picture(tab, it.position() + at(7.0, 0.0), laid))
-    == [tag_color, tag_color]
+    == [escape_color, escape_color]
 
   // The last of the yarn is still dim, but its yellow stands out from the purple behind it.
   last = color_in_picture(tab, laid.lies[51].point(0.3), laid)
@@ -180,9 +186,10 @@ test "a join's tag is a diamond of its own color, and an escape's is round" with
   }
 
   laid = Hank(Skein(run.trip))
-  expect laid.shows_every_tag() and (laid.made.tags.size, laid.made.joins.size) == counts
+  expect laid.shows_every_tag()
+  expect (laid.made.tags_of(:escape).size, laid.made.tags_of(:join).size) == counts
   for i, spot in laid.tagging.spots {
-    color = if i < counts.0 { tag_color } else { wool.stitch_color }
+    color = if i < counts.0 { escape_color } else { wool.stitch_color }
     sides = [at(8.0, 0.0), at(-8.0, 0.0), at(0.0, 8.0), at(0.0, -8.0)]
     expect sides.all(it => color_in_picture(tab, spot.position() + it, laid) == color)
 

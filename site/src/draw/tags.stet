@@ -32,10 +32,10 @@ spec fn are_apart(one: Spot, other: Spot) -> Bool {
 
 spec fn square(n: Int) -> Int { n * n }
 
-// Gives each knot the nearest spot that's free. The picture takes in more until there's room for
-// all.
-pub fn place(knots: [Vector], yarn: Outline) -> Tagging {
-  claim result.spots.size == knots.size
+// An anchor is where a tag's string is tied to the yarn, and each gets the nearest spot that's
+// free. The picture takes in more until there's room for all.
+pub fn place(anchors: [Vector], yarn: Outline) -> Tagging {
+  claim result.spots.size == anchors.size
 
   // Each tag is wholly inside the picture, and covers none of the yarn and no other tag.
   claim every spot in result.spots { is_inside(spot, result.half_height) and is_off(spot, yarn) }
@@ -52,7 +52,7 @@ pub fn place(knots: [Vector], yarn: Outline) -> Tagging {
   var rows = max(yarn.reach + radius, (yarn.offset + yarn.reach) * 17 / 36 - radius).ceil_div(grid)
   loop {
     half_height = rows * grid + radius + 1
-    if hand_out(knots, free_spots(rows, yarn)) is some(spots) {
+    if hand_out(anchors, free_spots(rows, yarn)) is some(spots) {
       return Tagging { half_height, spots }
     }
 
@@ -79,20 +79,21 @@ fn free_spots(rows: Size, yarn: Outline) -> List<Spot> {
 }
 
 // Returns none if there are too few spots.
-fn hand_out(knots: [Vector], spots: List<Spot>) -> List<Spot>? {
+fn hand_out(anchors: [Vector], spots: List<Spot>) -> List<Spot>? {
   claim if result is some(given) {
-    given.size == knots.size and every i, spot in given {
+    given.size == anchors.size and every i, spot in given {
       spots.has(spot) and every earlier in given[..i] { are_apart(spot, earlier) }
     }
   }
 
   var free = copy spots, given = List<Spot>()
-  for knot in knots {
+  for anchor in anchors {
     invariant every spot in free {
       spots.has(spot) and every taken in given { are_apart(spot, taken) }
     }
 
-    nearest = copy try free.min_by(it => (it.position() - knot).length().to_int_clamped(0, 999_999))
+    nearest =
+      copy try free.min_by(it => (it.position() - anchor).length().to_int_clamped(0, 999_999))
     free.retain(it => is_farther(it.x - nearest.x, it.y - nearest.y, 2 * radius))
     given.push(nearest)
   }

@@ -7,41 +7,46 @@ import ./yarn
 // Why the stretch that broke couldn't take the pull.
 pub type Fault = thin | loose | overswung
 
-// A tag is tied on at the stretch that nearly went. If that has been unpicked, the tag goes at the
-// same place in the yarn that replaced it, or else at the end.
-pub data Tag { escape: Incident, at: Size }
+pub type TagKind = escape | join
 
-// A join's tag goes by the same rules, at the stretch that snapped.
-pub data JoinTag { join: Incident, at: Size }
+// `number` counts from 0 among the tags of its kind. A tag is tied on `at` the stretch that nearly
+// went, or that snapped. If that has been unpicked, the tag goes at the same place in the yarn that
+// replaced it, or else at the end.
+pub data Tag { kind: TagKind, number: Size, incident: Incident, at: Size }
 
-pub data Skein {
-  stretches: List<Stretch>,
-  tags: List<Tag>,
-  joins: List<JoinTag> = [],
-  weakest: Size,
-  is_broken: Bool,
+// Escapes are numbered, so joins have letters.
+pub fn Tag.label(self) -> Text {
+  match @kind {
+    :escape => "{@number + 1}"
+    :join => ["A", "B", "C"][@number]
+  }
 }
+
+pub data Skein { stretches: List<Stretch>, tags: List<Tag>, weakest: Size, is_broken: Bool }
 
 pub fn Skein.new(trip: Descent) -> Skein {
   claim result.stretches == trip.yarn.stretches
 
-  // Every narrow escape has a tag, in the order that they happened, and every tag is on the yarn.
-  claim result.tags.size == trip.watch.escapes.size
-  claim every i, tag in result.tags {
-    tag.escape == trip.watch.escapes[i] and tag.at < result.stretches.size
+  // Every narrow escape has a tag, in the order that they happened, and then so does every join.
+  claim result.tags.size == trip.watch.escapes.size + trip.watch.joins.size
+  claim every i, escape in trip.watch.escapes {
+    tag = result.tags[i]
+    tag.kind == :escape and tag.number == i and tag.incident == escape
   }
 
-  // A tag is on the stretch that nearly went, as long as that's still in the yarn.
-  claim every tag in result.tags { tag.escape.is_unpicked or tag.at == tag.escape.at }
-  claim every tag in result.tags { tag.at == min(tag.escape.at, result.stretches.size - 1) }
-
-  // Every join has a tag too, which is on its knot unless that was unpicked.
-  claim result.joins.size == trip.watch.joins.size
-  claim every i, tag in result.joins {
-    tag.join == trip.watch.joins[i] and tag.at == min(tag.join.at, result.stretches.size - 1)
+  claim every i, join in trip.watch.joins {
+    tag = result.tags[trip.watch.escapes.size + i]
+    tag.kind == :join and tag.number == i and tag.incident == join
   }
 
-  claim every tag in result.joins { tag.join.is_unpicked or result.stretches[tag.at].is_knotted }
+  // A tag is on its own stretch, as long as that's still in the yarn. A join's is then on its knot.
+  claim every tag in result.tags { tag.at == min(tag.incident.at, result.stretches.size - 1) }
+  claim every tag in result.tags { tag.incident.is_unpicked or tag.at == tag.incident.at }
+  claim every tag in result.tags {
+    if tag.kind == :join {
+      tag.incident.is_unpicked or result.stretches[tag.at].is_knotted
+    }
+  }
 
   // The ring is on the marked stretch, which is the one that snapped if any did.
   claim yarn.is_marked(result.stretches, result.weakest)
@@ -51,19 +56,23 @@ pub fn Skein.new(trip: Descent) -> Skein {
   last = trip.yarn.stretches.size - 1
   Skein {
     stretches: trip.yarn.stretches,
-    tags: trip.watch.escapes.map(escape => Tag { escape, at: min(escape.at, last) }),
-    joins: trip.watch.joins.map(join => JoinTag { join, at: min(join.at, last) }),
+    tags: tags_for(:escape, trip.watch.escapes, last) + tags_for(:join, trip.watch.joins, last),
     weakest: trip.yarn.weakest(),
     is_broken: trip.outcome() == :snapped,
   }
 }
 
+fn tags_for(kind: TagKind, incidents: [Incident], last: Size) -> List<Tag> {
+  List.filled_by(incidents.size, number => {
+    incident = incidents[number]
+    Tag { kind, number, incident, at: min(incident.at, last) }
+  })
+}
+
+pub fn Skein.tags_of(self, kind: TagKind) -> List<Tag> { @tags.filter(it => it.kind == kind) }
 pub fn Skein.slubs(self) -> Size { @stretches.count(it => it.is_slub()) }
 pub fn Skein.kinks(self) -> Size { @stretches.count(it => it.is_kinked()) }
 pub fn Skein.darns(self) -> Size { @stretches.count(it => it.is_darned) }
-
-// Escapes are numbered, so joins have letters.
-pub fn join_letter(position: Size) -> Text { ["A", "B", "C"][position] }
 
 // In centimeters, rounded up to a tenth of a meter so that one thin kink isn't shown as nothing.
 pub fn Skein.thin_length(self) -> Int {

@@ -24,11 +24,11 @@ test "a break is blamed on whatever weakened the stretch most" {
 
 test "an escape keeps its tag when its stretch has been unpicked" {
   before = Skein(Run(0, "bbbbbbb5555" + rest).trip)
-  expect before.tags.map(it => (it.at, it.escape.is_unpicked)) == [(before.weakest, false)]
+  expect before.tags.map(it => (it.at, it.incident.is_unpicked)) == [(before.weakest, false)]
 
   after = Skein(Run(0, "bbbbbbb5555" + "8".repeat(16) + rest).trip)
   expect after.stretches.size == 12 and after.tags.size >= 1
-  expect after.tags.all(it => it.at == 11 and it.escape.is_unpicked)
+  expect after.tags.all(it => it.at == 11 and it.incident.is_unpicked)
 }
 
 // This yarn is thin and a little loose, so the spindle's weight alone is 78% of its strength. The
@@ -37,7 +37,8 @@ test "a close call that was followed by a rest has a tag, though the yarn snaps 
   rested = "5".repeat(160) + "bbbbbbbaaaaaa" + "5".repeat(40)
   made = Skein(Run(0, rested + "99997777" + rest).trip)
   expect made.is_broken
-  expect made.tags.map(it => (it.escape.pull, it.escape.strength)) == [(64, 64), (64, 64), (58, 64)]
+  expect made.tags.map(it => (it.incident.pull, it.incident.strength))
+    == [(64, 64), (64, 64), (58, 64)]
 }
 
 test "a break that's blamed on a short hurry has thin yarn in its figures" {
@@ -49,11 +50,11 @@ test "a break that's blamed on a short hurry has thin yarn in its figures" {
 test "a join's tag is on its knot, then at the end once that's unpicked, and then in its old place" {
   var run = Run(0, reckless)
   run.join()
-  expect Skein(run.trip).joins.map(it => (it.at, it.join.is_unpicked)) == [(34, false)]
+  expect Skein(run.trip).tags_of(:join).map(it => (it.at, it.incident.is_unpicked)) == [(34, false)]
   expect Skein(run.trip).darns() == 1
   run.play("8".repeat(16))
-  expect Skein(run.trip).joins.map(it => (it.at, it.join.is_unpicked)) == [(11, true)]
+  expect Skein(run.trip).tags_of(:join).map(it => (it.at, it.incident.is_unpicked)) == [(11, true)]
   run.play("2".repeat(12))
-  expect Skein(run.trip).joins.map(it => (it.at, it.join.is_unpicked)) == [(34, true)]
+  expect Skein(run.trip).tags_of(:join).map(it => (it.at, it.incident.is_unpicked)) == [(34, true)]
   expect Skein(run.trip).darns() == 0 and not run.trip.yarn.stretches[34].is_knotted
 }
