@@ -4,11 +4,11 @@ import ./controls
 import ./dialogs { Paused, Result }
 import ./game
 import ./gauges { Gauges, Progress }
+import ./keyboard
 import ./menu { Menu }
 import ./pads { Pads }
 import ./rules/advice { advice_for }
 import ./signboard { Signboard }
-import ./sound
 import ./stage { Stage }
 import ./tools { Tools }
 
@@ -18,7 +18,7 @@ view Page() {
     tabindex="-1"
     class="dark"
     class.at-menu={game.phase == :menu}
-    on.keydown={press_key(event)}
+    on.keydown={keyboard.press(event, :page)}
     on.keyup={controls.release_key(event)}
   >
     <Stage/>
@@ -43,19 +43,4 @@ view Panels() {
     if not @advice.is_empty() { <span>{@advice}</span> }
   </p>
   <Pads/>
-}
-
-fn press_key(event: KeyEvent) {
-  if game.phase == :menu or event.ctrl or event.meta or event.alt { return }
-  controls.press_key(event, game.has_just_joined)
-  command = controls.command_for(event) else return
-  match command {
-    :sound => sound.toggle()
-    :restart => game.start()
-    :pause => {
-      // Otherwise the same Escape would close the dialog that it opens.
-      event.prevent_default()
-      game.pause()
-    }
-  }
 }

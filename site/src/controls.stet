@@ -1,36 +1,8 @@
-// What the keys do, and which controls are being held down.
+// Which controls are being held down, by a key, a finger or the mouse.
 import ./rules/descent { Controls }
 import ./rules/spinner { climbing_pace, fastest_pace, steady_pace }
 
 pub type Control = left | right | climb | let_out | hurry | darn
-
-// Keys go by their place on the keyboard, so WASD and E work in any layout.
-table control_for(code: Str) -> Control? {
-  "ArrowLeft" or "KeyA"  => :left
-  "ArrowRight" or "KeyD" => :right
-  "ArrowUp" or "KeyW"    => :climb
-  "ArrowDown" or "KeyS"  => :let_out
-  "Space"                => :hurry
-  "KeyE"                 => :darn
-  else                   => none
-}
-
-pub type Command = restart | pause | sound
-
-// Commands go by a key's letter, or by its place if the letter is from another alphabet.
-pub fn command_for(event: KeyEvent) -> Command? {
-  if event.repeat or event.ctrl or event.meta or event.alt { return none }
-
-  // Steering comes first, since a layout may have R where WASD has S.
-  if control_for(event.code) is not none { return none }
-  name = if event.key.bytes.all(it => it < 128) { event.key } else { event.code }
-  match name {
-    "r" | "R" | "KeyR" => :restart
-    "p" | "P" | "KeyP" | "Escape" => :pause
-    "m" | "M" | "KeyM" => :sound
-    else => none
-  }
-}
 
 var keys = Map<Text, Control>()
 
@@ -67,11 +39,7 @@ fn note_press(control: Control) {
   if control == :climb or not is_held(:darn) { @is_darn_broken = true }
 }
 
-// With `must_be_fresh`, a key that's only repeating doesn't count.
-pub fn press_key(event: KeyEvent, must_be_fresh: Bool) {
-  control = control_for(event.code) else return
-  event.prevent_default()
-  if must_be_fresh and event.repeat { return }
+pub fn hold_key(event: KeyEvent, control: Control) {
   note_press(control)
   @keys[event.code] = control
 }

@@ -1,12 +1,16 @@
 // What's shown over the mill when a descent is paused, or over.
 import widgets/dialog { AlertDialog, Dialog }
-import ./controls
 import ./game
+import ./keyboard
 import ./result { SaveButton, Summary }
-import ./sound
 
 pub view Paused() {
-  <Dialog class="paused" aria-label="Paused" on.close={game.resume()} on.keydown={press_key(event)}>
+  <Dialog
+    class="paused"
+    aria-label="Paused"
+    on.close={game.resume()}
+    on.keydown={keyboard.press(event, :pause)}
+  >
     <h2>"Paused"</h2>
     <footer>
       <button class="ghost" on.click={game.show_menu()}>"All mills"</button>
@@ -22,8 +26,8 @@ pub view Result() {
   <AlertDialog
     class="result"
     aria-label="Your skein"
-    on.close={if not game.trip.can_join() { game.show_menu() }}
-    on.keydown={press_key(event)}
+    on.close={keyboard.dismiss_result()}
+    on.keydown={keyboard.press(event, :result)}
   >
     <Summary/>
     <footer>
@@ -48,18 +52,4 @@ pub view Result() {
       }
     </footer>
   </AlertDialog>
-}
-
-fn press_key(event: KeyEvent) {
-  // A key may still be held from the descent, and its repeats mustn't close the dialog.
-  if event.repeat and event.key is " " | "Escape" { event.prevent_default() }
-
-  // At a second Escape the browser would shut the result, which would then blink open again.
-  if event.key == "Escape" and game.trip.can_join() { event.prevent_default() }
-  command = controls.command_for(event) else return
-  match command {
-    :sound => sound.toggle()
-    :restart => game.start()
-    :pause => game.resume()
-  }
 }
