@@ -71,50 +71,3 @@ main.at-menu { display: block }
 
 dialog { border-color: #ffffff1f; background: #211829; color: var(--wool) }
 dialog h2 { font: 400 1.7rem/1.1 var(--font-heading) }
-dialog.result { display: grid; grid-auto-rows: max-content; gap: 12px; width: min(720px, 100vw - 16px); max-width: none; max-height: calc(100dvh - 16px); padding: 20px 20px 0; overflow-y: auto }
-dialog.result > * { margin-block: 0 }
-
-/* On a short screen the result scrolls, and its buttons stay in sight. */
-dialog.result footer { position: sticky; bottom: 0; margin: 0; padding: 8px 0 16px; background: inherit }
-
-dialog.result footer button { padding-inline: 12px }
-dialog.result footer > :first-child { margin-inline-end: auto }
-#joins-left { padding: 1px 6px; border-radius: 9px; font-size: 0.75rem; color: inherit; background: #1a132226 }
-
-/* Four buttons need all of a phone's width, so the count of joins goes under its label. */
-@media (max-width: 639px) {
-  dialog.result footer .primary { flex-direction: column; gap: 0; height: auto; padding-block: 2px; line-height: 1.15 }
-  #joins-left { padding: 0; background: none }
-}
-
-@media (max-width: 559px) and (orientation: landscape) {
-  dialog.result footer button { padding-inline: 6px; font-size: 0.8rem }
-}
-
-/* Upright, a phone has the buttons in two rows, and gives the skein all the width that it can. */
-@media (max-width: 559px) and (orientation: portrait) {
-  dialog.result { gap: 10px; padding: 14px 12px 0 }
-  dialog.result footer { display: grid; grid-template-columns: auto auto; justify-content: stretch; padding-bottom: 12px }
-  dialog.result footer > :first-child { margin-inline-end: 0 }
-  dialog.result footer > :nth-child(3):last-child { grid-column: 1 / -1 }
-}
-
-/* A short, wide window has the skein beside the verdict, as large as the room over the buttons allows. */
-@media (max-height: 560px) and (orientation: landscape) {
-  dialog.result { grid-template-columns: min(58%, (100dvh - 96px) * 36 / 17) minmax(0, 1fr); gap: 6px 16px; width: min(960px, 100vw - 16px); padding: 10px 12px 0 }
-  dialog.result h2 { font-size: 1.4rem }
-  dialog.result footer { grid-column: 1 / -1; padding: 6px 0 8px }
-}
-
-/* The pause dialog takes the place of the buttons, so that the mill and its mark stay in sight. */
-dialog.paused { inset: auto 12px 12px auto; display: grid; gap: 8px; width: var(--panel-width); min-width: 0; max-width: none; margin: 0; padding: 10px }
-main:has(dialog.paused) .pads { visibility: hidden }
-dialog.paused::backdrop { background: #0003 }
-dialog.paused h2 { margin: 0; font-size: 1.2rem; text-align: center }
-dialog.paused footer { display: grid; justify-content: stretch; gap: 6px; margin: 0 }
-dialog.paused button { padding-inline: 4px }
-
-@media (max-aspect-ratio: 39/25) {
-  dialog.paused { inset: auto 0 0; gap: 4px; width: min(420px, 100vw); margin-inline: auto; padding: 4px 8px 6px }
-  dialog.paused footer { grid-template-columns: repeat(3, 1fr) }
-}

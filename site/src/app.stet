@@ -1,12 +1,13 @@
 import widgets/floating
 import widgets/tooltips { Tooltips }
 import ./controls
-import ./dialogs { Paused, Result }
 import ./game
 import ./gauges { Gauges, Progress }
 import ./keyboard
 import ./menu { Menu }
 import ./pads { Pads }
+import ./pause { Paused }
+import ./result { Result }
 import ./rules/advice { advice_for }
 import ./signboard { Signboard }
 import ./stage { Stage }

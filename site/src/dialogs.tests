@@ -1,3 +1,4 @@
+// Keys and buttons on the page, before, in and after the pause and the result.
 import test_tabs { BrowserTab, css, wait }
 import ./rules/recording { demos }
 import ./testing/moves { rash }

@@ -2,6 +2,9 @@
 .swing { left: 12px }
 .pace { right: 12px }
 
+/* The pause dialog takes these buttons' place. */
+:global(main:has(dialog.paused)) .pads { visibility: hidden }
+
 button {
   display: grid;
   place-content: center;

@@ -1,8 +1,10 @@
-// The skein that a descent made, with its figures.
+// The dialog at the end of a descent: the skein that it made, its figures, and the ways on.
 import browser
 import icons { Icon }
+import widgets/dialog { AlertDialog }
 import ./draw/hank { Hank }
 import ./game
+import ./keyboard
 import ./rosettes { Rosettes }
 import ./rules/prizes { rosettes_for }
 import ./rules/skein { Skein, Tag }
@@ -13,7 +15,47 @@ import ./words
 const sharpness = 2.0
 const winding_ms = 1100.0
 
-pub view Summary() {
+pub view Result() {
+  <AlertDialog
+    class="result"
+    aria-label="Your skein"
+    on.close={keyboard.dismiss_result()}
+    on.keydown={keyboard.press(event, :result)}
+  >
+    <Summary/>
+    <Buttons/>
+  </AlertDialog>
+}
+
+view Buttons() {
+  live can_move_on = game.trip.outcome() == :landed and game.has_next_mill
+  live is_dead_end = not @can_move_on and not game.trip.can_join()
+
+  <footer>
+    <button class="ghost" on.click={await save_picture()}>
+      <Icon name={icons.download}/>"Save picture"
+    </button>
+    <button class="ghost" on.click={game.show_menu()}>"All mills"</button>
+    <button class.primary={@is_dead_end} autofocus={@is_dead_end} on.click={game.start()}>
+      "Spin again"
+    </button>
+    if @can_move_on {
+      <button class="primary" autofocus on.click={game.start_next_mill()}>"Next mill"</button>
+    } else if game.trip.can_join() {
+      <button
+        class="primary"
+        autofocus
+        aria-label="Join the yarn"
+        aria-describedby="joins-left"
+        on.click={game.join()}
+      >
+        "Join the yarn"<small id="joins-left">"{game.trip.joins_left()} left"</small>
+      </button>
+    }
+  </footer>
+}
+
+view Summary() {
   live made = Skein(game.trip)
 
   <div class="heading">
@@ -56,12 +98,6 @@ view Stories(tags: List<Tag>, ...ol) {
       for tag in tags key tag.number { <li><b>{tag.label()}</b><span>{story(tag)}</span></li> }
     </ol>
   }
-}
-
-pub view SaveButton() {
-  <button class="ghost" on.click={await save_picture()}>
-    <Icon name={icons.download}/>"Save picture"
-  </button>
 }
 
 fn story(tag: Tag) -> Text {

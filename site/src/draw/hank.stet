@@ -9,8 +9,8 @@ import ./pen { Pen, box, disc, glow, line, polygon, ring }
 import ./tags { Outline, Tagging }
 import ./wool { Lie }
 
-// The picture's size. A canvas of any size with these proportions can show it, and tags.stet
-// relies on them.
+// The picture's size. A canvas of any size with these proportions can show it. The 36 and 17 in
+// tags.stet and result.css must agree with them.
 pub const width = 720.0
 pub const height = 340.0
 expect width * 17.0 == height * 36.0
