@@ -30,6 +30,7 @@ var ms_since_end = 0.0
 
 pub live is_steering = @phase is :ready | :playing
 pub live has_just_joined = @phase == :ready and @trip.ticks > 0
+pub live has_sign = @phase != :menu and @sign.is_up(@trip)
 pub live has_next_mill = @mill_number + 1 < plans.size
 
 pub fn choose(number: Size) {

@@ -26,6 +26,7 @@ small { grid-column: 1 / -1; font-size: 0.75rem; line-height: 1.2; color: var(--
 .progress > div { display: flex; justify-content: space-between; align-items: baseline; gap: 6px }
 dd { margin: 0; font-weight: 600; white-space: nowrap }
 
+/* The stacked layout. 39/25 must agree with app.css, which explains it. */
 @media (max-aspect-ratio: 39/25) {
   .gauges { grid-template-columns: repeat(3, minmax(0, 1fr)); align-items: start; gap: 12px }
   .progress { display: flex; flex: 1; gap: 0; font-size: 0.85rem; line-height: 1.2 }

@@ -1,3 +1,7 @@
+/* The demo plays beside the menu, or above it on a phone. */
+:global(main.at-menu) { --menu-width: min(400px, 50vw); --demo-height: 34dvh; display: block }
+:global(.at-menu #stage) { position: absolute; left: var(--menu-width); width: calc(100% - var(--menu-width)) }
+
 .menu {
   position: absolute;
   inset: 0 auto 0 0;
@@ -45,6 +49,7 @@ i { width: 20px; height: 20px; border-radius: 50% }
 .join { border-radius: 0; background: var(--stitch); clip-path: polygon(50% 0, 100% 50%, 50% 100%, 0 50%) }
 
 @media (max-width: 700px) and (orientation: portrait) {
+  :global(.at-menu #stage) { left: 0; width: 100%; height: var(--demo-height) }
   .menu { inset: var(--demo-height) 0 0; width: auto; gap: 12px; padding: 14px 18px }
   h1 { margin-bottom: 6px; font-size: 1.5rem }
   h1 em { display: inline; font-size: inherit }

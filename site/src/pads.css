@@ -29,7 +29,10 @@ kbd { margin-top: 2px; font-size: 0.7rem; color: inherit; border-color: #8888; b
 
 @media (pointer: coarse), (max-height: 480px) { kbd { display: none } }
 
-/* A phone on its side has this little room under the browser's bars, and the tools need some too. */
+/* Each 39/25 below must agree with app.css, which explains it. */
+
+/* A phone on its side has this little room under the browser's bars, and the tools need some too.
+   The height must agree with the one at which app.css tightens the panels. */
 @media (max-height: 319px) and (aspect-ratio > 39/25) {
   .swing, .pace { bottom: 6px }
   button { min-height: 44px; padding-block: 2px }

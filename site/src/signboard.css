@@ -1,4 +1,8 @@
-/* The sizes are all in pixels, so that the words fit the board's depth whatever the browser's font size. */
+/* This lies along the top of the stage, which is the whole window unless app.css has stacked the page. */
+.signpost { position: absolute; inset: 0 0 auto; grid-area: stage; display: flex; justify-content: center; pointer-events: none }
+
+/* The board's depth is sign_depth in draw/camera.stet, and its words and nails must fit that. So their
+   sizes are all in pixels, whatever the browser's font size. */
 #sign {
   position: relative;
   flex: none;
@@ -6,7 +10,6 @@
   place-content: center;
   justify-items: center;
   min-width: max-content;
-  height: 48px;
   white-space: nowrap;
   text-shadow: 0 1px 0 #2a1a1c;
   background:

@@ -1,7 +1,7 @@
 // The canvas that fills the window.
 import browser
 import page
-import ./draw/camera { Camera }
+import ./draw/camera { Camera, sign_depth }
 import ./draw/scene
 import ./game
 
@@ -17,7 +17,7 @@ fn animate(canvas: HTMLCanvasElement) {
   loop {
     _ = await Window.next_frame()
 
-    // This frame's sign and advice have to be on the page before they can be measured.
+    // This frame's panels and advice have to be on the page before they can be measured.
     await next_draw()
     (width, height) = (canvas.client_width, canvas.client_height)
     ratio = min(window.device_pixel_ratio, 2.0)
@@ -28,7 +28,7 @@ fn animate(canvas: HTMLCanvasElement) {
       width: F64(width),
       height: F64(height),
       margin: margin(F64(width)),
-      head: page.rect("#sign")?.height else 0.0,
+      head: if game.has_sign { sign_depth } else { 0.0 },
       foot: foot(),
     }
 
@@ -38,11 +38,13 @@ fn animate(canvas: HTMLCanvasElement) {
   }
 }
 
-// The demo stands back a little, to show the whole building. In a game, style.css floats the panels
-// over the sides of a wide window, and they mustn't hide any of the mill.
+// The demo stands back a little, to show the whole building. In a game, app.css either stacks the
+// panels above the canvas or floats them over its sides, where they mustn't hide any of the mill.
+// That margin must agree with --panel-width there.
 fn margin(width: F64) -> F64 {
   if game.phase == :menu { return width * 0.1 }
-  if Window.matches_media("(max-aspect-ratio: 39/25)") { 0.0 } else { min(200.0, width * 0.3) }
+  is_stacked = page.rect("#stage") is some(canvas) and canvas.y > 0.0
+  if is_stacked { 0.0 } else { min(200.0, width * 0.3) }
 }
 
 // How far up the canvas the advice reaches, which depends on how many lines it takes.

@@ -9,8 +9,8 @@ const least_height = 780.0
 // This many pixels of ground have room for three lines of advice, and for the mark above them.
 const least_ground = 90.0
 
-// A sign's board is this many pixels deep.
-const sign_depth = 48.0
+// A sign's board is this many pixels deep. The page takes its height from here.
+pub const sign_depth = 48.0
 
 pub data Circle { center: Vector, radius: F64 }
 
