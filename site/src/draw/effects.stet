@@ -28,7 +28,8 @@ pub type Effects {
   pub readonly wreck: Wreck? = none,
   specks: List<Speck> = [],
   specks_made: Int = 0,
-  notes: List<Note> = [],
+  // A new note replaces the old one, so that they can't pile up on each other.
+  note: Note? = none,
 }
 
 pub fn Effects.new(trip: Descent) -> Effects {
@@ -43,7 +44,7 @@ pub fn Effects.react(edit self, event: Event, trip: Descent) {
       @say(tuft.position, "+{tuft.fleece} fleece", wool.color_of(tuft.dye))
     }
     :brushed(point) => if trip.ticks % 5 == 0 { @burst(point, "#ffd27a", 1) }
-    :kinked => if @notes.is_empty() { @say(here, "Kink", "#ff9a5c") }
+    :kinked => if @note is none { @say(here, "Kink", "#ff9a5c") }
     :darned => @burst(here, wool.stitch_color, 4)
     :escaped(escape) => @say(here, "Narrow escape! {escape.pull} of {escape.strength} g", "#ffc9d2")
     :landed => for dye in Dye.all { @burst(here, wool.color_of(dye), 9) }
@@ -64,9 +65,8 @@ fn Effects.burst(edit self, position: Vector, color: Str, count: Int) {
   }
 }
 
-// A new note replaces the old one, so that they can't pile up on each other.
 fn Effects.say(edit self, position: Vector, text: Str, color: Str) {
-  @notes = [Note { position, text, color }]
+  @note = Note { position, text, color }
 }
 
 pub fn Effects.advance(edit self, place: Mill, trip: Descent, seconds: F64) {
@@ -83,9 +83,9 @@ pub fn Effects.advance(edit self, place: Mill, trip: Descent, seconds: F64) {
     speck.position += speck.velocity * seconds
   }
 
-  for edit note in @notes { note.age += seconds }
   @specks.retain(it => it.age < speck_seconds)
-  @notes.retain(it => it.age < note_seconds)
+  if edit @note is some(note) { note.age += seconds }
+  if @note is some(note) and note.age >= note_seconds { @note = none }
 }
 
 pub fn Effects.draw_specks(self, pen: Pen) {
@@ -108,19 +108,17 @@ fn Note.on_screen(self, half: F64, spindle: Circle, lens: Camera) -> Vector {
   at(if left - half >= lens.margin { left } else { right }, y)
 }
 
-// These are in the screen's own pixels.
-pub fn Effects.draw_notes(self, pen: Pen, spindle: Circle, lens: Camera) {
+// This is in the screen's own pixels.
+pub fn Effects.draw_note(self, pen: Pen, spindle: Circle, lens: Camera) {
+  note = @note else return
   pen.font = "700 15px system-ui, sans-serif"
   pen.text_align = :center
   pen.stroke_style = "#1a1020"
   pen.line_width = 4
-  for note in @notes {
-    spot = note.on_screen(pen.measure_text(note.text).width / 2.0 + 8.0, spindle, lens)
-    pen.global_alpha = min(1.0, 3.0 * (note_seconds - note.age))
-    pen.fill_style = note.color
-    pen.stroke_text(note.text, spot.x, spot.y)
-    pen.fill_text(note.text, spot.x, spot.y)
-  }
-
+  spot = note.on_screen(pen.measure_text(note.text).width / 2.0 + 8.0, spindle, lens)
+  pen.global_alpha = min(1.0, 3.0 * (note_seconds - note.age))
+  pen.fill_style = note.color
+  pen.stroke_text(note.text, spot.x, spot.y)
+  pen.fill_text(note.text, spot.x, spot.y)
   pen.global_alpha = 1
 }

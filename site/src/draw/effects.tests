@@ -37,3 +37,16 @@ test "a note that a sign has stopped goes beside the spindle, on the left if the
 
   expect places == [at(394.0, 64.0), at(70.0, 64.0)]
 }
+
+test "a note lasts 1.8 s, and replaces the last unless it's only of a kink" {
+  Run { place, trip } = Run(0, "")
+  var extras = Effects(trip)
+  extras.react(:kinked, trip)
+  expect extras.note?.text == "Kink"
+  extras.react(:gathered(place.tufts[0]), trip)
+  extras.react(:kinked, trip)
+  extras.advance(place, trip, 1.75)
+  expect extras.note?.text == "+400 fleece"
+  extras.advance(place, trip, 0.1)
+  expect extras.note is none
+}

@@ -41,7 +41,7 @@ fn point_on_yarn(trip: Descent, distance: F64) -> Vector {
 pub fn draw_yarn(pen: Pen, trip: Descent, points: [Vector], lens: Camera) {
   for i, it in trip.yarn.stretches {
     if lens.sees(points[i].y - 30.0, points[i].y + 30.0) {
-      wool.draw_stretch(pen, it, wool.Lie { from: points[i], to: points[i + 1] }, 1.0, i)
+      wool.draw_stretch(pen, it, wool.Lie { from: points[i], to: points[i + 1] }, i)
     }
   }
 }

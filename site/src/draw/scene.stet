@@ -46,7 +46,7 @@ pub fn draw(pen: Pen, place: Mill, trip: Descent, extras: Effects, lens: Camera)
   extras.draw_specks(pen)
   pen.restore()
 
-  extras.draw_notes(pen, spindle, lens)
+  extras.draw_note(pen, spindle, lens)
   mark.draw(pen, trip, weakest, spindle, lens)
 }
 

@@ -25,14 +25,14 @@ pub fn Lie.point(self, share: F64) -> Vector {
   @from + (@to - @from) * share + @bend * (4.0 * share * (1.0 - share))
 }
 
-// `zoom` thickens the yarn, and `seed` keeps each stretch's stray fibers in the same place.
-pub fn draw_stretch(pen: Pen, yarn: Stretch, lie: Lie, zoom: F64, seed: Int) {
-  draw_strand(pen, yarn, lie, zoom, seed)
-  if yarn.is_kinked() { draw_kink(pen, yarn, lie, zoom, seed) }
-  draw_repairs(pen, yarn, lie, zoom)
+// A stretch as it's seen in the mill. `seed` keeps its stray fibers in the same place.
+pub fn draw_stretch(pen: Pen, yarn: Stretch, lie: Lie, seed: Int) {
+  draw_strand(pen, yarn, lie, 1.0, seed)
+  if yarn.is_kinked() { draw_kink(pen, yarn, lie, 1.0, seed) }
+  draw_repairs(pen, yarn, lie, 1.0)
 }
 
-// All of a stretch but its kink and its repairs.
+// All of a stretch but its kink and its repairs. `zoom` thickens the yarn, for the skein.
 pub fn draw_strand(pen: Pen, yarn: Stretch, lie: Lie, zoom: F64, seed: Int) {
   color = color_of(yarn.dye)
   width = zoom * 0.5 * F64(min(yarn.fleece, 13))

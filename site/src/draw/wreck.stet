@@ -95,6 +95,6 @@ fn Piece.draw(self, pen: Pen) {
   for i, yarn in @stretches {
     // The twist runs out of a broken end.
     shown = if i + 1 == @stretches.size { Stretch { ..yarn, twist: 0 } } else { yarn }
-    wool.draw_stretch(pen, shown, wool.Lie { from: @points[i], to: @points[i + 1] }, 1.0, i)
+    wool.draw_stretch(pen, shown, wool.Lie { from: @points[i], to: @points[i + 1] }, i)
   }
 }
