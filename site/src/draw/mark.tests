@@ -47,7 +47,7 @@ test "under a sign, the mark waits below the board and says how far off its stre
 
 test "the tag never covers the mark, even on a narrow phone" {
   beside = at(F64(each(0..=16)) * 20.0, each(20.0, 300.0, 480.0))
-  center = tag_for(beside, 190.0, no_spindle, Camera { width: 320.0, height: 500.0 }).center
+  center = MarkTag(beside, 190.0, no_spindle, Camera { width: 320.0, height: 500.0 }).center
   expect (beside - beside.nearest_on(center - at(95.0, 0.0), center + at(95.0, 0.0))).length()
     > 24.0
   expect 105.0 < center.x < 215.0 and 10.0 < center.y < 490.0
@@ -87,7 +87,7 @@ test "the mark and its tag keep clear of each other, the panels, a sign and the 
   head = each(0.0, 48.0)
   lens = Camera { width, height, margin, head, foot: F64(foot), focus: at(400.0, 0.0) }
   spot = placement(at(F64(x), F64(y)), no_spindle, lens).position
-  Tag { center, half } = tag_for(spot, F64(text_width), no_spindle, lens)
+  MarkTag { center, half } = MarkTag(spot, F64(text_width), no_spindle, lens)
   (left, right) = (center - at(half, 0.0), center + at(half, 0.0))
   for (point, radius) in [(spot, 12.75), (left, 10.5), (right, 10.5)] {
     expect margin + radius <= point.x <= width - margin - radius
@@ -499,7 +499,7 @@ fn expect_all_in_sight(replay: Replay, stretch: Vector, view: Camera) {
 
   // The widest of the usual fonts has about 7 pixels to a letter.
   text_width = 7.0 * F64(caption(trip, spot).char_count())
-  Tag { center, half } = tag_for(spot.position, text_width, spindle, lens)
+  MarkTag { center, half } = MarkTag(spot.position, text_width, spindle, lens)
   (left, right) = (center - at(half, 0.0), center + at(half, 0.0))
   expect 2.0 * half >= 0.6 * text_width
   expect (spot.position - spot.position.nearest_on(left, right)).length() > 12.75 + 10.5

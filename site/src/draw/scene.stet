@@ -38,7 +38,8 @@ pub fn draw(pen: Pen, place: Mill, trip: Descent, extras: Effects, lens: Camera)
 
   position = extras.wreck?.spindle.position else trip.spindle.position
   spindle = lens.circle_on_screen(hanging.spindle_outline(trip, position))
-  mark.draw_glow(pen, trip, weakest, spindle, lens)
+  spot = mark.placement(weakest, spindle, lens)
+  mark.draw_glow(pen, trip, spot)
 
   use_centimeters(pen, lens)
   hanging.draw_spindle(pen, trip, position, extras.whorl_turn)
@@ -47,7 +48,7 @@ pub fn draw(pen: Pen, place: Mill, trip: Descent, extras: Effects, lens: Camera)
   pen.restore()
 
   extras.draw_note(pen, spindle, lens)
-  mark.draw(pen, trip, weakest, spindle, lens)
+  mark.draw(pen, trip, spot, spindle, lens)
 }
 
 // Until the pen is restored, it goes by the mill's measures and not by the screen's.
