@@ -1,4 +1,5 @@
 import test_tabs { BrowserTab, css, wait }
+import ./testing/layout { expect_apart_within, screen_of, usual_windows }
 import ./testing/moves { hurried }
 import ./testing/playing { hold, open_game, open_menu, play_moves }
 
@@ -60,10 +61,7 @@ test "on a phone, either way up, the panels and buttons are on the screen and ap
   for (width, height) in windows {
     tab.resize(width, height)
     boxes = tab.bounding_boxes(css(".gauges, .progress, .tools button, .pads button"))
-    for i, box in boxes {
-      expect box.x >= 0.0 and box.x + box.width <= F64(width) and box.y + box.height <= F64(height)
-      expect not boxes[..i].any(other => other.overlaps(box))
-    }
+    expect_apart_within(boxes, screen_of(width, height))
   }
 }
 
@@ -143,16 +141,12 @@ test "Climb wins over Darn, and Darn wins over Hurry and Let out" {
 test "on any screen, six buttons are a finger wide, and Darn works together with Swing" {
   set_time_limit(2m)
   tab = open_hurried(has_touch_screen: true)
-  for i, (width, height) in [(320, 480), (320, 568), (568, 260), (844, 390), (1280, 800)] {
+  for i, (width, height) in usual_windows {
     tab.resize(width, height)
     boxes = tab.bounding_boxes(css(".pads button"))
     expect boxes.size == 6 and not tab.overflows_horizontally(css(".pads button"))
-    for j, box in boxes {
-      expect box.width >= 44.0 and box.height >= 44.0
-      expect box.x >= 0.0 and box.x + box.width <= F64(width) and box.y + box.height <= F64(height)
-      expect not boxes[..j].any(other => other.overlaps(box))
-    }
-
+    expect boxes.all(it => it.width >= 44.0 and it.height >= 44.0)
+    expect_apart_within(boxes, screen_of(width, height))
     for label in ["Swing left", "Swing right", "Climb", "Let out", "Hurry", "Darn"] {
       tab.finger_down(label, 22.0, 22.0)
       expect pressed(tab) == [label]

@@ -1,5 +1,6 @@
 import test_tabs { BoundingBox, BrowserTab, css, wait }
 import ./rules/recording { demos }
+import ./testing/layout { expect_apart_within, is_within, screen_of, usual_windows }
 import ./testing/moves { rash, reckless, snapping_again }
 import ./testing/playing { hold, open_game, play_moves, time_shown }
 
@@ -81,34 +82,20 @@ test "the fourth snap's result lists three joins, though their knots have been u
   expect_in_sight(tab, 320, 480)
 }
 
-fn is_within(inner: BoundingBox, outer: BoundingBox) -> Bool {
-  outer.x <= inner.x
-    and inner.x + inner.width <= outer.x + outer.width
-    and outer.y <= inner.y
-    and inner.y + inner.height <= outer.y + outer.height
-}
-
 // The skein's ring and tags are inside its canvas, so they're in sight if all of that is.
 fn expect_in_sight(tab: BrowserTab, width: Int, height: Int) {
   dialog = tab.bounding_box(css("dialog"))
-  expect is_within(dialog, BoundingBox { x: 0.0, y: 0.0, width: F64(width), height: F64(height) })
+  expect is_within(dialog, screen_of(width, height))
   expect not tab.overflows_horizontally(css("dialog"))
   expect is_within(tab.bounding_box(css("#skein")), tab.bounding_box(css("figure")))
 
   // The footer lies over whatever has to be scrolled to.
   footer = tab.bounding_box(css("dialog footer"))
   expect is_within(footer, dialog)
-  buttons = tab.bounding_boxes(css("dialog button"))
-  for i, button in buttons {
-    expect is_within(button, footer) and not buttons[..i].any(other => other.overlaps(button))
-  }
-
+  expect_apart_within(tab.bounding_boxes(css("dialog button")), footer)
   expect not tab.overflows_horizontally(css("dialog button"))
   parts = tab.bounding_boxes(css("dialog h2, #rosettes, #verdict, #skein"))
-  for i, part in parts {
-    expect is_within(part, BoundingBox { ..dialog, height: footer.y - dialog.y })
-    expect not parts[..i].any(other => other.overlaps(part))
-  }
+  expect_apart_within(parts, BoundingBox { ..dialog, height: footer.y - dialog.y })
 }
 
 test "a landing's result is in sight on a phone's side" {
@@ -135,7 +122,7 @@ test "on a touch screen, a snap's result opens with every button in sight, and n
   set_time_limit(2m)
   tab = open_game(width: 320, height: 480, has_touch_screen: true)
   play_moves(tab, reckless)
-  for (width, height) in [(320, 480), (320, 568), (568, 260), (844, 390), (1280, 800)] {
+  for (width, height) in usual_windows {
     tab.resize(width, height)
     expect_in_sight(tab, width, height)
     expect ["Save picture", "All mills", "Spin again", "Join the yarn"].all(

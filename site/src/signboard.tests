@@ -1,6 +1,7 @@
 import test_tabs { BoundingBox, BrowserTab, css, role, wait }
 import ./rules/mills { plans }
 import ./rules/recording { demos }
+import ./testing/layout { margin_in, varied_windows }
 import ./testing/moves { rash, reckless }
 import ./testing/playing { color_at, hold, open_game, open_menu, play_moves, time_shown }
 
@@ -127,16 +128,10 @@ fn expect_readable(tab: BrowserTab) {
   expect not others.any(it => it.overlaps(board))
 }
 
-// The last figure is the margin that the mill leaves on either side.
-const windows: List<(Int, Int, F64)> = [
-  (320, 480, 0.0), (390, 844, 0.0), (568, 260, 170.4), (844, 390, 200.0), (1280, 800, 200.0),
-  (932, 260, 200.0), (780, 500, 0.0), (1920, 1080, 200.0),
-]
-
 test "in any window the board lies along the top from wall to wall, with its words whole" {
   set_time_limit(2m)
   tab = open_game(mill: "Old Titan", has_touch_screen: each(false, true))
-  for (width, height, margin) in windows {
+  for (width, height) in varied_windows {
     tab.resize(width, height)
     wait(40ms)
     expect sign(tab) == ["Wool loft", "Room 1 of 5 · 0.0 s"]
@@ -144,7 +139,7 @@ test "in any window the board lies along the top from wall to wall, with its wor
 
     // The view has room for 844 cm across, which takes in both walls, and for 780 cm down.
     (stage, board) = (tab.bounding_box(css("#stage")), tab.bounding_box(css("#sign")))
-    across = min(stage.width - 2.0 * margin, stage.height * 844.0 / 780.0)
+    across = min(stage.width - 2.0 * margin_in(tab), stage.height * 844.0 / 780.0)
     expect board.y == stage.y and board.height == 48.0 and board.width.is_near(across, 1.0)
     expect (board.x + board.width / 2.0).is_near(F64(width) / 2.0, 0.5)
   }
@@ -157,7 +152,7 @@ test "the longest name is whole in any window, even in a pause" {
   tab = open_game(mill: "Thrift Mill", width: 568, height: 260)
   play_moves(tab, demos[3][..67], then_wait: 0s)
   tab.press("p")
-  for (width, height, _) in windows {
+  for (width, height) in varied_windows {
     tab.resize(width, height)
     wait(40ms)
     expect sign(tab)[0] == "Counting house"

@@ -2,6 +2,9 @@ import random
 import test_tabs { BoundingBox, BrowserTab, css, wait }
 import ../rules/mills { plans }
 import ../rules/recording
+import ../testing/layout {
+  expect_apart_within, margin_for, margin_in, screen_of, usual_windows, varied_windows,
+}
 import ../testing/moves { random_presses, reckless, rest }
 import ../testing/playing { color_at, hold, open_game, play_moves }
 import ../testing/replay { Replay }
@@ -77,13 +80,9 @@ test "the mark and its tag keep clear of each other, the panels, a sign and the 
   text_width: u8,
   foot: Percent,
 ) {
-  (width, height, margin) = each(
-    (320.0, 260.0, 0.0),
-    (320.0, 370.0, 0.0),
-    (568.0, 260.0, 170.4),
-    (568.0, 320.0, 170.4),
-    (1280.0, 800.0, 200.0),
-  )
+  (width, height) =
+    each((320.0, 260.0), (320.0, 370.0), (568.0, 260.0), (568.0, 320.0), (1280.0, 800.0))
+  margin = margin_for(width, height)
   head = each(0.0, 48.0)
   lens = Camera { width, height, margin, head, foot: F64(foot), focus: at(400.0, 0.0) }
   spot = placement(at(F64(x), F64(y)), no_spindle, lens).position
@@ -97,10 +96,15 @@ test "the mark and its tag keep clear of each other, the panels, a sign and the 
   expect (spot - spot.nearest_on(left, right)).length() > 12.75 + 10.5
 }
 
-// The page's camera, if the mill has this much room on either side.
-fn Replay.lens_on(self, tab: BrowserTab, margin: F64) -> Camera {
+// The page's camera.
+fn Replay.lens_on(self, tab: BrowserTab) -> Camera {
   stage = tab.bounding_box(css("#stage"))
-  var lens = Camera { width: stage.width.round(), height: stage.height.round(), margin }
+  var lens = Camera {
+    width: stage.width.round(),
+    height: stage.height.round(),
+    margin: margin_in(tab),
+  }
+
   if tab.is_visible(css(".advice span")) {
     lens.foot = stage.height - overlays(tab, selector: ".advice span")[0].y
   }
@@ -114,8 +118,8 @@ fn Replay.spindle_in(self, lens: Camera) -> Circle {
 }
 
 // Where the weakest stretch is on the page's canvas.
-fn Replay.stretch_on(self, tab: BrowserTab, margin: F64) -> Vector {
-  lens = @lens_on(tab, margin)
+fn Replay.stretch_on(self, tab: BrowserTab) -> Vector {
+  lens = @lens_on(tab)
   lens.to_screen(
     @extras.wreck?.frayed_end() else marked_point(@run.trip, hanging.yarn_points(@run.trip))
   )
@@ -143,8 +147,10 @@ fn is_uncovered(tab: BrowserTab, center: Vector) -> Bool {
   not overlays(tab).any(it => it.overlaps(ring))
 }
 
-// How many pixels of a row have the pale pink of the tag's words.
-fn lettering_in(tab: BrowserTab, y: F64, from: F64, to: F64) -> Int {
+// How many pixels of a row, between the margins, have the pale pink of the tag's words.
+fn lettering_in(tab: BrowserTab, y: F64) -> Int {
+  from = margin_in(tab)
+  to = tab.bounding_box(css("#stage")).width - from
   List.filled_by((to - from).to_int_clamped(0, 999) / 2, i => from + 2.0 * F64(i)).count(x => {
     pixel = tab.color_at(css("#stage"), x, y)
     pixel.r > 200 and pixel.r - 40 > pixel.g > 150 and pixel.b > pixel.g
@@ -163,22 +169,21 @@ test "the advice covers neither the mark nor its tag, when the stretch is on the
 
   // In the last window the advice is so tall that it hides the stretch, and the mark waits above
   // it. The spindle is there, so the mark goes to its right.
-  for (width, height, margin, is_hidden) in [
-    (320, 568, 0.0, false), (740, 360, 200.0, false), (568, 320, 170.4, false),
-    (440, 280, 132.0, true),
+  for (width, height, is_hidden) in [
+    (320, 568, false), (740, 360, false), (568, 320, false), (440, 280, true),
   ] {
     tab.resize(width, height)
     wait(80ms)
-    stretch = replay.stretch_on(tab, margin)
+    stretch = replay.stretch_on(tab)
     advice = overlays(tab, selector: ".advice span")[0]
     expect is_hidden == (stretch.y + 12.75 > advice.y)
-    spindle = replay.spindle_in(replay.lens_on(tab, margin))
+    spindle = replay.spindle_in(replay.lens_on(tab))
     beside = at(spindle.center.x + spindle.radius + 13.0, advice.y - 20.0)
     spot = if is_hidden { beside } else { stretch }
     expect is_red_round(tab, spot, 9.5) and is_uncovered(tab, spot)
 
     // The tag is beside the mark or over it.
-    expect [spot.y, spot.y - 27.0].sum(y => lettering_in(tab, y, margin, F64(width) - margin)) > 10
+    expect [spot.y, spot.y - 27.0].sum(y => lettering_in(tab, y)) > 10
   }
 }
 
@@ -193,20 +198,18 @@ test "a sign covers neither the mark nor its tag, which go back to the edge when
   for (signs, y) in [(1, 68.0), (0, 20.0)] {
     tab.press("p")
     expect tab.count(css("#sign")) == signs
-    for (width, height, margin) in [
-      (320, 480, 0.0), (844, 390, 200.0), (1280, 800, 200.0), (568, 260, 170.4),
-    ] {
+    for (width, height) in usual_windows {
       tab.resize(width, height)
       wait(40ms)
-      stretch = replay.stretch_on(tab, margin)
+      stretch = replay.stretch_on(tab)
       spot = at(stretch.x, y)
       expect stretch.y < y and is_red_round(tab, spot, 9.5) and is_uncovered(tab, spot)
 
       // The tag is beside the mark or under it, or under the spindle if that's in the way.
-      spindle = replay.spindle_in(replay.lens_on(tab, margin))
+      spindle = replay.spindle_in(replay.lens_on(tab))
       is_in_the_way = spindle.center.y - spindle.radius < y + 27.0 + 11.0
       under = if is_in_the_way { spindle.center.y + spindle.radius + 12.0 } else { y + 27.0 }
-      expect [y, under].sum(row => lettering_in(tab, row, margin, F64(width) - margin)) > 10
+      expect [y, under].sum(row => lettering_in(tab, row)) > 10
     }
 
     tab.press("p")
@@ -223,7 +226,7 @@ test "pausing doesn't hide the mark" with test_tabs {
   wait(400ms)
   var replay = Replay(Run(0, ""))
   replay.play(moves, moves.size * 6)
-  spot = replay.stretch_on(tab, 0.0)
+  spot = replay.stretch_on(tab)
   expect tab.is_visible("Paused") and is_red_round(tab, spot, 9.8) and is_uncovered(tab, spot)
 }
 
@@ -233,13 +236,11 @@ test "in a window of any shape, only a sign and the advice lie over the mill, ev
   has_touch_screen = each(false, true)
   tab = open_game(has_touch_screen: has_touch_screen)
   tab.set_frame_rate(5)
-  for (width, height, margin) in [
-    (320, 568, 0.0), (768, 1024, 0.0), (780, 500, 0.0), (781, 500, 200.0), (568, 320, 170.4),
-    (440, 280, 132.0), (640, 360, 192.0), (1920, 1080, 200.0), (320, 480, 0.0), (568, 260, 170.4),
-    (844, 390, 200.0), (1280, 800, 200.0),
-  ] {
+  others: List<(Int, Int)> = [(768, 1024), (568, 320), (440, 280), (640, 360)]
+  for (width, height) in varied_windows + others {
     tab.resize(width, height)
     stage = tab.bounding_box(css("#stage"))
+    margin = margin_in(tab)
     mill = BoundingBox {
       x: margin,
       y: 0.0,
@@ -260,11 +261,7 @@ test "in a window of any shape, only a sign and the advice lie over the mill, ev
     wait(400ms)
     expect not overlays(tab, selector: "dialog, dialog *").any(it => it.overlaps(mill))
     expect not tab.overflows_horizontally(css("dialog"))
-    for box in tab.bounding_boxes(css("dialog button")) {
-      expect box.x >= 0.0 and box.x + box.width <= F64(width)
-      expect box.y >= 0.0 and box.y + box.height <= F64(height)
-    }
-
+    expect_apart_within(tab.bounding_boxes(css("dialog button")), screen_of(width, height))
     tab.click("Carry on")
   }
 }
@@ -354,13 +351,13 @@ test "the ring is on its stretch and uncovered, on wrapped, slack, kinked or sna
   var replay = Replay(Run(lie.mill, ""))
   replay.play(lie.moves, lie.moves.size * 6)
   expect lie.describes(replay.run.trip)
-  for (width, height, ratio, margin) in [
-    (320, 568, 1.0, 0.0), (390, 844, 3.0, 0.0), (568, 320, 2.0, 170.4), (1280, 800, 1.0, 200.0),
+  for (width, height, ratio) in [
+    (320, 568, 1.0), (390, 844, 3.0), (568, 320, 2.0), (1280, 800, 1.0),
   ] {
     tab.resize(width, height, pixel_ratio: ratio)
     wait(40ms)
     if lie == :snapped { replay.play(lie.moves, 1) }
-    spot = replay.stretch_on(tab, margin)
+    spot = replay.stretch_on(tab)
     expect is_red_round(tab, spot, 9.8) and not is_red_round(tab, spot, 6.0)
     expect is_uncovered(tab, spot)
   }
@@ -375,12 +372,10 @@ test "after a join the ring is on its stretch and uncovered, and a darn shows on
   var run = Run(0, reckless)
   run.join()
   replay = Replay(run)
-  for (width, height, margin) in [
-    (320, 480, 0.0), (320, 568, 0.0), (568, 260, 170.4), (844, 390, 200.0), (1280, 800, 200.0),
-  ] {
+  for (width, height) in usual_windows {
     tab.resize(width, height, pixel_ratio: 2.0)
     wait(80ms)
-    spot = replay.stretch_on(tab, margin)
+    spot = replay.stretch_on(tab)
     expect is_red_round(tab, spot, 9.8) and is_uncovered(tab, spot)
   }
 
@@ -407,9 +402,14 @@ fn whorl_in(tab: BrowserTab, x: F64) -> F64? {
 }
 
 // Looks at a spindle that hangs straight down the middle of the mill, with undyed or yellow fleece.
-fn expect_spindle_in_sight(tab: BrowserTab, margin: F64) {
+fn expect_spindle_in_sight(tab: BrowserTab) {
   stage = tab.bounding_box(css("#stage"))
-  scale = Camera { width: stage.width.round(), height: stage.height.round(), margin }.scale()
+  scale = Camera {
+    width: stage.width.round(),
+    height: stage.height.round(),
+    margin: margin_in(tab),
+  }.scale()
+
   middle = stage.width / 2.0
   top = whorl_in(tab, middle - 14.0 * scale) else panic("the whorl can't be seen")
   expect color_at(tab, "#stage", middle + 14.0 * scale, top + 2.0 * scale) == "#4fc7bd"
@@ -426,10 +426,10 @@ fn expect_spindle_in_sight(tab: BrowserTab, margin: F64) {
 }
 
 // `mark` is the mark's middle, and `row` is the height of the tag's words.
-fn expect_mark_in_sight(tab: BrowserTab, mark: Vector, row: F64, margin: F64) {
-  width = tab.bounding_box(css("#stage")).width
+fn expect_mark_in_sight(tab: BrowserTab, mark: Vector, row: F64) {
+  (width, margin) = (tab.bounding_box(css("#stage")).width, margin_in(tab))
   expect is_red_round(tab, mark, 9.8) and is_uncovered(tab, mark)
-  expect lettering_in(tab, row, margin, width - margin) > 10
+  expect lettering_in(tab, row) > 10
   tag = BoundingBox { x: margin, y: row - 10.5, width: width - 2.0 * margin, height: 21.0 }
   expect not overlays(tab).any(it => it.overlaps(tag))
 }
@@ -439,17 +439,17 @@ test "on a phone's side, a descent starts with the spindle, the mark and its tag
     with test_tabs {
   set_time_limit(3m)
   tab = open_game(has_touch_screen: each(false, true))
-  for (width, height, margin, mark, row) in [
-    (568, 260, 170.4, at(284.0, 77.0), 132.0),
-    (568, 320, 170.4, at(284.0, 77.0), 132.0),
-    (667, 320, 200.0, at(333.5, 90.5), 63.5),
-    (480, 320, 0.0, at(262.0, 68.0), 68.0),
+  for (width, height, mark, row) in [
+    (568, 260, at(284.0, 77.0), 132.0),
+    (568, 320, at(284.0, 77.0), 132.0),
+    (667, 320, at(333.5, 90.5), 63.5),
+    (480, 320, at(262.0, 68.0), 68.0),
   ] {
     tab.resize(width, height, pixel_ratio: 2.0)
     wait(80ms)
     expect tab.is_visible(css("#sign"))
-    expect_spindle_in_sight(tab, margin)
-    expect_mark_in_sight(tab, mark, row, margin)
+    expect_spindle_in_sight(tab)
+    expect_mark_in_sight(tab, mark, row)
   }
 }
 
@@ -459,23 +459,30 @@ test "the mark that waits under a sign keeps off the spindle" with test_tabs {
   tab.resize(480, 320, pixel_ratio: 2.0)
   play_moves(tab, "22222bbb55", then_wait: 2s)
   expect tab.texts(css("#time, #sign b")) == ["4.4 s", "Carding room"]
-  expect_spindle_in_sight(tab, 0.0)
-  expect_mark_in_sight(tab, at(262.0, 68.0), 68.0, 0.0)
+  expect_spindle_in_sight(tab)
+  expect_mark_in_sight(tab, at(262.0, 68.0), 68.0)
 }
 
-// The canvas's size, its margin and the most that the advice covers, in the tightest windows of
-// each kind: 320 by 480, 480 by 320, 500 by 320, 568 by 260, 667 by 320, 844 by 390 and 1280
-// by 800. The last two are 400 by 480 and 480 by 480, with the font at 24.
-const tight_views: List<Camera> = [
-  Camera { width: 320.0, height: 278.0, foot: 72.0 },
-  Camera { width: 480.0, height: 131.0, foot: 42.0 },
-  Camera { width: 500.0, height: 320.0, margin: 150.0, foot: 110.0 },
-  Camera { width: 568.0, height: 260.0, margin: 170.4, foot: 76.0 },
-  Camera { width: 667.0, height: 320.0, margin: 200.0, foot: 76.0 },
-  Camera { width: 844.0, height: 390.0, margin: 200.0, foot: 100.0 },
-  Camera { width: 1280.0, height: 800.0, margin: 200.0, foot: 90.0 },
-  Camera { width: 400.0, height: 240.0, foot: 64.0 },
-  Camera { width: 480.0, height: 201.0, foot: 71.0 },
+// A window at some size of font, with the height that's left for its canvas, and the most of that
+// which the advice covers.
+data TightView { width: Int, height: Int, font: Int = 16, canvas_height: F64, foot: F64 }
+
+fn TightView.camera(self) -> Camera {
+  margin = margin_for(F64(@width), F64(@height))
+  Camera { width: F64(@width), height: @canvas_height, margin, foot: @foot }
+}
+
+// The tightest windows of each kind.
+const tight_views: List<TightView> = [
+  TightView { width: 320, height: 480, canvas_height: 278.0, foot: 72.0 },
+  TightView { width: 480, height: 320, canvas_height: 131.0, foot: 42.0 },
+  TightView { width: 500, height: 320, canvas_height: 320.0, foot: 110.0 },
+  TightView { width: 568, height: 260, canvas_height: 260.0, foot: 76.0 },
+  TightView { width: 667, height: 320, canvas_height: 320.0, foot: 76.0 },
+  TightView { width: 844, height: 390, canvas_height: 390.0, foot: 100.0 },
+  TightView { width: 1280, height: 800, canvas_height: 800.0, foot: 90.0 },
+  TightView { width: 400, height: 480, font: 24, canvas_height: 240.0, foot: 64.0 },
+  TightView { width: 480, height: 480, font: 24, canvas_height: 201.0, foot: 71.0 },
 ]
 
 // Discs that cover the spindle, in centimeters: its shaft, its whorl and its fleece.
@@ -536,7 +543,7 @@ test "all through any descent, the spindle, the mark and its tag are in sight an
     for view in tight_views {
       foot = [0.0, view.foot / 2.0, view.foot][rng.below(3)]
       for head in [0.0, 48.0] {
-        expect_all_in_sight(replay, stretch, Camera { ..view, head, foot })
+        expect_all_in_sight(replay, stretch, Camera { ..view.camera(), head, foot })
       }
     }
 
@@ -551,7 +558,7 @@ test "the page keeps a climbing spindle out from under a sign" with test_tabs {
   tab.resize(480, 320, pixel_ratio: 2.0)
   play_moves(tab, "2222558888", then_wait: 0s)
   expect tab.is_visible(css("#sign"))
-  expect_spindle_in_sight(tab, 0.0)
+  expect_spindle_in_sight(tab)
 }
 
 test "the smallest windows leave as much room as the test of any descent assumes" with test_tabs {
@@ -559,12 +566,12 @@ test "the smallest windows leave as much room as the test of any descent assumes
 
   // This mill starts with the longest advice.
   tab = open_game(mill: "Teasel Mill", has_touch_screen: each(false, true))
-  windows = [(320, 480), (480, 320), (500, 320), (568, 260), (667, 320), (844, 390), (1280, 800)]
-  for i, (width, height) in windows {
-    tab.resize(width, height)
+
+  // A page test can't set the font.
+  for view in tight_views.filter(it => it.font == 16) {
+    tab.resize(view.width, view.height)
     wait(40ms)
-    view = tight_views[i]
-    expect overlays(tab, selector: ".advice span")[0].y >= view.clear_height()
+    expect overlays(tab, selector: ".advice span")[0].y >= view.camera().clear_height()
   }
 }
 
@@ -574,7 +581,7 @@ test "once the camera has gone to a break, the tag says that it broke there" wit
   play_moves(tab, reckless, then_wait: 1s)
   var replay = Replay(Run(0, ""))
   replay.play(reckless, reckless.size * 6 + 25)
-  lens = replay.lens_on(tab, 200.0)
+  lens = replay.lens_on(tab)
   broken = replay.extras.wreck else panic("the yarn held")
   spot = placement(broken.frayed_end(), no_spindle, lens)
   expect caption(replay.run.trip, spot) == "Broke here · 72 g"
