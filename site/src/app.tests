@@ -1,7 +1,9 @@
-import test_tabs { BrowserTab, css, role, wait }
+import test_tabs { BoundingBox, BrowserTab, css, role, wait }
 import ./rules/recording { demos }
+import ./testing/canvas { color_at, overlays }
+import ./testing/layout { expect_apart_within, margin_in, screen_of, varied_windows }
 import ./testing/moves { rash, reckless }
-import ./testing/playing { color_at, hold, open_game, open_menu, play_moves, time_shown }
+import ./testing/playing { hold, open_game, open_menu, play_moves, time_shown }
 
 with test_tabs
 
@@ -269,4 +271,39 @@ test "the fleece has the alarm's color only once it's under 100" {
   expect gauge(tab, "fleece")[0] == "100" and alarms(tab) == []
   play_moves(tab, "2", then_wait: 0s)
   expect gauge(tab, "fleece")[0] == "80" and alarms(tab) == ["fleece"]
+}
+
+test "in a window of any shape, only a sign and the advice lie over the mill, even in a pause" {
+  set_time_limit(3m)
+  has_touch_screen = each(false, true)
+  tab = open_game(has_touch_screen: has_touch_screen)
+  tab.set_frame_rate(5)
+  others: List<(Int, Int)> = [(768, 1024), (568, 320), (440, 280), (640, 360)]
+  for (width, height) in varied_windows + others {
+    tab.resize(width, height)
+    stage = tab.bounding_box(css("#stage"))
+    margin = margin_in(tab)
+    mill = BoundingBox {
+      x: margin,
+      y: 0.0,
+      width: stage.width - 2.0 * margin,
+      height: stage.height,
+    }
+
+    expect not overlays(tab, selector: ".panel, .pads button").any(it => it.overlaps(mill))
+    for tool in ["Sound", "Restart", "Pause"] {
+      // Nothing hovers on a touch screen.
+      if has_touch_screen { break }
+      tab.hover(tool)
+      wait(400ms)
+      expect not overlays(tab, selector: "[role=tooltip]").any(it => it.overlaps(mill))
+    }
+
+    tab.press("p")
+    wait(400ms)
+    expect not overlays(tab, selector: "dialog, dialog *").any(it => it.overlaps(mill))
+    expect not tab.overflows_horizontally(css("dialog"))
+    expect_apart_within(tab.bounding_boxes(css("dialog button")), screen_of(width, height))
+    tab.click("Carry on")
+  }
 }

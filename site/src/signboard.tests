@@ -1,9 +1,10 @@
 import test_tabs { BoundingBox, BrowserTab, css, role, wait }
 import ./rules/mills { plans }
 import ./rules/recording { demos }
+import ./testing/canvas { color_at }
 import ./testing/layout { margin_in, varied_windows }
 import ./testing/moves { rash, reckless }
-import ./testing/playing { color_at, hold, open_game, open_menu, play_moves, time_shown }
+import ./testing/playing { hold, open_game, open_menu, play_moves, time_shown }
 
 with test_tabs
 

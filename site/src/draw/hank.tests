@@ -3,8 +3,9 @@ import ../rules/escapes { Incident }
 import ../rules/mills { plans }
 import ../rules/recording { demos }
 import ../rules/skein { Tag }
+import ../testing/canvas { color_at }
 import ../testing/moves { rash, reckless, rest, snapping_again }
-import ../testing/playing { color_at, hold, open_game, play_moves }
+import ../testing/playing { hold, open_game, play_moves }
 import ../testing/run { Run, darn }
 
 const escape_color = "#fff3d0"

@@ -1,5 +1,8 @@
 // Windows for a page test to try, and checks on where things lie in them.
 import test_tabs { BoundingBox, BrowserTab, css }
+import ../draw/camera { Camera }
+import ../draw/mark_tag { MarkTag }
+import ../rules/vector { Vector, at }
 
 // Small phones either way up, a large one on its side, and a laptop.
 pub const usual_windows: List<(Int, Int)> = [
@@ -44,4 +47,16 @@ pub fn expect_apart_within(boxes: [BoundingBox], outer: BoundingBox) {
     expect is_within(box, outer)
     expect not boxes[..i].any(other => other.overlaps(box))
   }
+}
+
+// Both must be whole, apart, and off the panels, a sign and the advice. The mark is drawn 12.75
+// pixels round its middle, and the tag 10.5 round the line of its words.
+pub fn expect_mark_and_tag_clear(mark: Vector, tag: MarkTag, lens: Camera) {
+  (left, right) = (tag.center - at(tag.half, 0.0), tag.center + at(tag.half, 0.0))
+  for (point, radius) in [(mark, 12.75), (left, 10.5), (right, 10.5)] {
+    expect lens.margin + radius <= point.x <= lens.width - lens.margin - radius
+    expect lens.head + radius <= point.y <= lens.height - lens.foot - radius
+  }
+
+  expect (mark - mark.nearest_on(left, right)).length() > 12.75 + 10.5
 }

@@ -1,4 +1,4 @@
-// Helpers for page tests that play the game.
+// Opening the page, and playing on its keyboard. To play without a page, see run.tests.
 import test_tabs { BrowserTab, css, open_blank_tab, wait }
 import ../rules/recording { controls_for }
 import ../rules/spinner { steady_pace }
@@ -72,10 +72,4 @@ fn keys_for(move: u8) -> List<Text> {
   }
 
   keys
-}
-
-// A canvas's color at a point, written as in CSS.
-pub fn color_at(tab: BrowserTab, selector: Str, x: F64, y: F64) -> Text {
-  color = tab.color_at(css(selector), x, y)
-  "#{color.r.hex(2)}{color.g.hex(2)}{color.b.hex(2)}"
 }
