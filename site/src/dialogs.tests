@@ -37,7 +37,7 @@ test "a second Enter on Join the yarn does nothing, though Restart was used befo
   expect tab.texts(css(".advice")) == ["Joined. The clock waits for your next press."]
 }
 
-test "nor does a second Enter on Carry on, but Tab and Enter still work a tool" {
+test "a second Enter on Carry on does nothing, but Tab and Enter still work a tool" {
   set_time_limit(2m)
   tab = open_game(width: 1280, height: 800)
   tab.click("Restart")

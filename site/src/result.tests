@@ -106,7 +106,7 @@ test "a landing's result is in sight on a phone's side" {
   expect tab.bounding_box(css("#skein")).width > 370.0
 }
 
-test "so is a break's, and it stays in sight when the phone is turned" {
+test "a break's result is in sight on a phone's side, and stays so when the phone is turned" {
   set_time_limit(2m)
   tab = open_game(width: 844, height: 390)
   play_moves(tab, reckless, then_wait: 3s)

@@ -23,7 +23,7 @@ test "Pause can be tapped while a thumb holds Let out, and stays open when both 
   expect tab.is_visible("Paused") and time_shown(tab) == "0.8 s"
 }
 
-test "so can Sound and Restart, but a finger that slides off does nothing" {
+test "Sound and Restart can be tapped while a thumb holds Let out, but not by sliding off them" {
   set_time_limit(2m)
   (width, height) = each((390, 844), (844, 390))
   tab = open_game(width: width, height: height, has_touch_screen: true)

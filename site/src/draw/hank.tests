@@ -63,7 +63,11 @@ test "tags on one stretch or on its neighbors are apart, inside the picture and 
   expect hank_of(even_yarn(each(12, 900)), List.filled(300, 11)).shows_every_tag()
 }
 
-test "so are any tags on any yarn" (pattern: [Stretch; 7], extra: u8, places: List<u16>) {
+test "any tags on any yarn are apart, inside the picture and off the yarn" (
+  pattern: [Stretch; 7],
+  extra: u8,
+  places: List<u16>,
+) {
   stretches = List.filled_by(12 + Int(extra), i => pattern[i % 7])
   expect hank_of(stretches, places.map(it => Int(it) % stretches.size)).shows_every_tag()
 }

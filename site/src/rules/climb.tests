@@ -84,7 +84,7 @@ test "from a hang after any move of a demo, sound yarn gets back in time, and mo
   expect weak_back * 5 >= weak * 4
 }
 
-test "so does sound yarn that has strayed from a demo" {
+test "from a hang after straying from a demo, sound yarn gets back in time" {
   set_time_limit(2m)
   var rng = random.new(1), climbs = 0
   for _ in 0..200 {

@@ -128,7 +128,7 @@ test "however the fleece runs out, the line never slows faster than it would on 
 }
 
 // A slub can take two stretches' worth of fleece, so the end comes sooner than it seemed.
-test "nor does it when a pause leaves a slub among the last stretches" {
+test "the line slows no faster than on letting go, even with a slub among the last stretches" {
   for supply in 30..60 {
     for ticks in 1..60 {
       var bench = Bench { line: Yarn(u16(supply)) }
