@@ -307,3 +307,15 @@ test "in a window of any shape, only a sign and the advice lie over the mill, ev
     tab.click("Carry on")
   }
 }
+
+test "the first descent in README.md lands" {
+  set_time_limit(2m)
+  tab = open_game()
+  tab.key_down("down")
+  wait(3520ms)
+  expect tab.texts(css("#time, #tufts, #sign b")) == ["3.5 s", "1 of 3", "Carding room"]
+  hold(tab, "left", 5s)
+  expect time_shown(tab) == "8.5 s"
+  hold(tab, "right", 6s)
+  expect tab.is_visible("Safe in the basket") and tab.is_focused("Next mill")
+}
