@@ -12,6 +12,8 @@
 main {
   /* With its inset, a panel must fit in the margin that stage.stet leaves, which is 16 pixels wider. */
   --panel-width: min(184px, 30vw - 16px);
+  /* Parts float over the mill here, and take their places in a grid when stacked. */
+  --part-position: absolute;
   position: fixed;
   inset: 0;
   overflow: hidden;
@@ -21,12 +23,12 @@ main {
 }
 :global(#stage) { position: absolute; inset: 0; width: 100%; height: 100%; max-width: none }
 
-.panel { position: absolute; top: 12px; width: var(--panel-width); padding: 14px; border-radius: 14px; background: #1a1322d9 }
+.panel { position: var(--part-position); top: 12px; width: var(--panel-width); padding: 14px; border-radius: 14px; background: #1a1322d9 }
 .panel.left { left: 12px }
 .panel.right { right: 12px }
 .panel :global(.tools) { margin: 8px -6px -6px }
 
-.advice { position: absolute; inset: auto calc(var(--panel-width) + 26px) 12px; margin: 0; text-align: center; pointer-events: none }
+.advice { position: var(--part-position); inset: auto calc(var(--panel-width) + 26px) 12px; margin: 0; text-align: center; pointer-events: none }
 .advice span { display: inline-block; padding: 7px 16px; border-radius: 16px; line-height: 1.3; background: #1a1322e0 }
 
 @media (max-height: 480px), (max-width: 700px) { .advice { font-size: 0.8rem } }
@@ -37,13 +39,13 @@ main {
 /* The stacked layout. */
 @media (max-aspect-ratio: 39/25) {
   :global(:root:has(.panel)) { --largest-font: 5vmin }
-  main { display: grid; grid-template: "right" auto "left" auto "stage" minmax(0, 1fr) "pads" auto / minmax(0, 1fr) }
+  main { --part-position: static; display: grid; grid-template: "right" auto "left" auto "stage" minmax(0, 1fr) "pads" auto / minmax(0, 1fr) }
   :global(#stage) { position: static; grid-area: stage }
-  .panel { position: static; width: auto; padding: 6px 12px; border-radius: 0 }
+  .panel { width: auto; padding: 6px 12px; border-radius: 0 }
   .panel.left { grid-area: left }
   .panel.right { grid-area: right; display: flex; justify-content: space-between; align-items: center; padding-block: 2px 0 }
   .panel :global(.tools) { margin: 0 -8px 0 0 }
-  .advice { position: static; grid-area: stage; align-self: end; padding: 8px }
+  .advice { grid-area: stage; align-self: end; padding: 8px }
 }
 
 /* Between a sign and two lines of advice, a short window needs 40 pixels for the spindle and the mark. */

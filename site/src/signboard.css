@@ -1,5 +1,5 @@
 /* This lies along the top of the stage, which is the whole window unless app.css has stacked the page. */
-.signpost { position: absolute; inset: 0 0 auto; grid-area: stage; display: flex; justify-content: center; pointer-events: none }
+.signpost { position: var(--part-position); inset: 0 0 auto; grid-area: stage; align-self: start; display: flex; justify-content: center; pointer-events: none }
 
 /* The board's depth is sign_depth in draw/camera.stet, and its words and nails must fit that. So their
    sizes are all in pixels, whatever the browser's font size. */
